@@ -1,0 +1,23 @@
+# Notes
+
+## Open questions about the spec
+- **Where is a distance measured from?** We take the shortest straight line from any part of the
+  cell to the side, rounded down to whole cells. A cell that touches a side, even at a corner, is 0
+  from it. So no part of a built cell is in a setback or above a plane.
+- **Where does a plane start?** At the top of the street wall, which stands on the setback line and
+  not on the lot line. The first cell behind the setback is exactly as high as the street wall.
+- **Which sides have planes?** Every street has one. Sides and rears have one only if they're given
+  a slope, and it starts at the street wall's height too.
+- **When does a cell count toward a floor?** When the whole story fits, up to its ceiling. With 3 m
+  floors, a cell that's 8.99 m high has two.
+
+## Rules that must always hold
+1. A cell's height is the lowest of the limits that apply to it: never more, and never less.
+2. Nothing is taller than the cap.
+3. Nothing stands in a setback, and a cell is in one exactly when it's fewer whole cells from a
+   side than that side's setback.
+4. No part of the building pokes through a sky-exposure plane.
+5. A higher floor never has more area than a lower one, and no floor counts a cell that's too low
+   for it.
+6. A lot with an unmarked edge is refused, since it would escape that side's limits.
+7. The picture is lit from where the sun is said to be.
