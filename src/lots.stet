@@ -1,0 +1,131 @@
+// A lot's cells and sides, and how they're read from a plan that's drawn in text.
+
+// Far more than any lot needs. It keeps the arithmetic on distances from overflowing.
+const max_plan_size = 1_000_000
+
+// Counts cells, or the grid lines between them, from the plan's top left corner.
+pub type Coordinate = Int where 0 <= it <= max_plan_size
+
+// The square between the grid lines x and x + 1, and y and y + 1. x runs east, and y runs south.
+pub data Cell { x: Coordinate, y: Coordinate }
+
+pub table Kind | mark: Char {
+  street       | 'S'
+  side         | 'I'
+  rear         | 'R'
+}
+
+// A straight stretch of the lot line, in grid lines. Either its width or its height is zero.
+pub data Side {
+  kind: Kind,
+  left: Coordinate,
+  top: Coordinate,
+  right: Coordinate,
+  bottom: Coordinate,
+} where left <= right and top <= bottom
+
+// The cells are in reading order.
+pub data Lot { cells: List<Cell>, sides: List<Side> }
+
+table Facing | dx: Int | dy: Int {
+  north      | 0       | -1
+  east       | 1       | 0
+  south      | 0       | 1
+  west       | -1      | 0
+}
+
+pub type PlanError = no_cells | too_large | unknown_mark(Cell) | unmarked_edge(Cell, facing: Text)
+
+pub fn PlanError.message(self) -> Text {
+  match self {
+    :no_cells => "the plan has no cells: draw each one as #"
+    :too_large => "the plan has more than {max_plan_size.with_commas()} lines or columns"
+    :unknown_mark(cell) => "{cell.place()}: expected #, S, I, R, a dot or a space"
+    :unmarked_edge(cell, facing) =>
+      "{cell.place()}: mark this cell's {facing} edge as S (street), I (side) or R (rear)"
+  }
+}
+
+fn Cell.place(self) -> Text { "line {@y + 1}, column {@x + 1}" }
+
+type Square = outside | inside | marked(Kind)
+
+fn read_square(mark: Char) -> Square? {
+  if mark == '#' { return :inside }
+  if mark is ' ' | '.' { return :outside }
+  :marked(try Kind.all.first_where(kind => kind.mark == mark))
+}
+
+// A plan's rows may differ in length. All that's beyond them is outside the lot.
+fn square_at(rows: [List<Square>], x: Int, y: Int) -> Square {
+  row = rows.get(y) else return :outside
+  row.get(x) else :outside
+}
+
+fn read_squares(plan: Str) -> List<List<Square>> {
+  var rows = List<List<Square>>()
+  for y, line in plan.lines() {
+    var row = List<Square>()
+    for x, mark in line.char_list() {
+      if x >= max_plan_size or y >= max_plan_size { fail PlanError.too_large }
+      row.push(read_square(mark) else fail PlanError.unknown_mark(Cell { x, y }))
+    }
+
+    rows.push(row)
+  }
+
+  rows
+}
+
+fn Cell.edge(self, facing: Facing, kind: Kind) -> Side {
+  match facing {
+    :north => Side { kind, left: @x, top: @y, right: @x + 1, bottom: @y }
+    :east => Side { kind, left: @x + 1, top: @y, right: @x + 1, bottom: @y + 1 }
+    :south => Side { kind, left: @x, top: @y + 1, right: @x + 1, bottom: @y + 1 }
+    :west => Side { kind, left: @x, top: @y, right: @x, bottom: @y + 1 }
+  }
+}
+
+// Follows the outline of the cells, and joins the edges that continue each other into sides.
+fn trace_sides(rows: [List<Square>], cells: [Cell]) -> List<Side> {
+  var sides = List<Side>()
+
+  // Finds a side by the point where it ends so far. In reading order, it only grows east or south.
+  var ends = Map<(Facing, Kind, Int, Int), Int>()
+  for cell in cells {
+    for facing in Facing.all {
+      kind = match square_at(rows, cell.x + facing.dx, cell.y + facing.dy) {
+        :inside => continue
+        :outside => fail PlanError.unmarked_edge(cell, facing: facing.name)
+        :marked(kind) => kind
+      }
+
+      edge = cell.edge(facing, kind)
+      at = ends.swap_remove((facing, kind, edge.left, edge.top)) else sides.size
+      if at == sides.size {
+        sides.push(edge)
+      } else {
+        sides[at] = Side { ..sides[at], right: edge.right, bottom: edge.bottom }
+      }
+
+      ends[(facing, kind, edge.right, edge.bottom)] = at
+    }
+  }
+
+  sides
+}
+
+// Reads a plan in which # is a cell of the lot, and a letter beside it marks the edge between them.
+pub fn parse(plan: Str) -> Lot {
+  rows = read_squares(plan.trim_prefix("\u{feff}"))
+  var cells = List<Cell>()
+  for y, row in rows {
+    for x, square in row {
+      if square is :inside { cells.push(Cell { x, y }) }
+    }
+  }
+
+  if cells.is_empty() { fail PlanError.no_cells }
+  sides = trace_sides(rows, cells)
+  Lot { cells, sides }
+}
