@@ -1,0 +1,135 @@
+import arrays
+import random
+
+const open = Rule { setback: 0, slope: none }
+
+const plain = Zoning {
+  cell_size: 100,
+  street_wall: 1000,
+  cap: 5000,
+  street: open,
+  side: open,
+  rear: open,
+}
+
+// One cell wide and six deep, with the street to the west.
+const strip = " IIIIII\nS######R\n IIIIII"
+
+fn heights(zoning: Zoning, plan: Str) -> List<Int> {
+  envelope(zoning, lots.parse(plan)).map(column => Int(column.height))
+}
+
+test "a plane starts at the top of the street wall, behind the setback, and stops at the cap" {
+  zoning = Zoning { ..plain, cap: 1700, street: Rule { setback: 2, slope: 2.7 } }
+  expect heights(zoning, strip) == [0, 0, 1000, 1270, 1540, 1700]
+}
+
+test "where two planes cross, the lower one counts" {
+  street = Rule { setback: 0, slope: 2 }
+  rear = Rule { setback: 1, slope: 1 }
+  expect heights(Zoning { ..plain, street, rear }, strip) == [1000, 1200, 1200, 1100, 1000, 0]
+}
+
+test "a height is rounded down, and the rounding doesn't add up" {
+  zoning = Zoning { ..plain, street: Rule { setback: 0, slope: 0.577 } }
+  expect heights(zoning, strip) == [1000, 1057, 1115, 1173, 1230, 1288]
+}
+
+test "a cap below the street wall wins" {
+  zoning = Zoning { ..plain, cap: 400, street: Rule { setback: 0, slope: 1 } }
+  expect heights(zoning, strip) == [400; 6]
+}
+
+test "a setback can take the whole lot" {
+  expect heights(Zoning { ..plain, side: Rule { setback: 1, slope: none } }, strip) == [0; 6]
+}
+
+test "the largest numbers don't overflow" {
+  steepest = Rule { setback: 0, slope: 1000 }
+  zoning = Zoning { ..plain, cell_size: 1_000_000, cap: 1_000_000, street: steepest }
+  side = Side {
+    kind: :street,
+    left: 1_000_000,
+    top: 1_000_000,
+    right: 1_000_000,
+    bottom: 1_000_000,
+  }
+
+  expect zoning.height([side], Cell { x: 0, y: 0 }) == 1_000_000
+}
+
+type Small = Int where 0 <= it <= 3
+type Hundredths = Int where 0 <= it <= 400
+type Low = Int where 0 <= it <= 2000
+data SmallRule { setback: Small, slope: Hundredths? }
+
+fn SmallRule.rule(self) -> Rule {
+  Rule { setback: @setback, slope: @slope.map(slope => Slope.units(slope * 10)) }
+}
+
+// Works from the drawing alone: it takes each edge between a # and a letter by itself, tries both
+// of its ends against the cell's four corners, and returns the whole cells to the nearest.
+fn model_distance(rows: [List<u8>], x: Int, y: Int, letter: u8) -> Int? {
+  var squares = List<Int>()
+  for v in 1..rows.size - 1 {
+    for u in 1..rows[v].size - 1 {
+      if rows[v][u] != '#' { continue }
+      var ends = List<(Int, Int)>()
+      if rows[v - 1][u] == letter { ends.extend([(u, v), (u + 1, v)]) }
+      if rows[v + 1][u] == letter { ends.extend([(u, v + 1), (u + 1, v + 1)]) }
+      if rows[v][u - 1] == letter { ends.extend([(u, v), (u, v + 1)]) }
+      if rows[v][u + 1] == letter { ends.extend([(u + 1, v), (u + 1, v + 1)]) }
+      for (p, q) in ends {
+        for (a, b) in [(x, y), (x + 1, y), (x, y + 1), (x + 1, y + 1)] {
+          squares.push((p - a).pow(2) + (q - b).pow(2))
+        }
+      }
+    }
+  }
+
+  F64(try squares.min()).sqrt().floor().to_int()
+}
+
+// A block of 7 by 7 cells, with any letters around it and up to four cut into it.
+test "a lot of any shape gets the heights of a plain model" (
+  rules: [SmallRule; 3],
+  street_wall: Low,
+  cap: Low,
+  seed: u16,
+) {
+  letters = "SIR".bytes
+  var rng = random.new(seed), rows = List.filled(9, List.filled(9, u8('#')))
+  for y in 0..9 {
+    for x in 0..9 {
+      if x is 0 | 8 or y is 0 | 8 {
+        rows[y][x] = letters[(x / 5 + y / 4 * 2 + Int(seed)) % letters.size]
+      }
+    }
+  }
+
+  for _ in 0..rng.below(5) {
+    rows[rng.below(9)][rng.below(9)] = letters[rng.below(letters.size)]
+  }
+
+  var expected = List<Int>()
+  for y, row in rows {
+    for x, square in row {
+      if square != '#' { continue }
+      var limits: List<Int> = [cap]
+      for at, rule in rules {
+        cells = model_distance(rows, x, y, letters[at]) else continue
+        if cells < rule.setback {
+          limits.push(0)
+        } else if rule.slope is some(slope) {
+          limits.push(street_wall + (cells - rule.setback) * 75 * slope / 100)
+        }
+      }
+
+      expected.push(limits.sorted()[0])
+    }
+  }
+
+  [street, side, rear] = arrays.map(rules, rule => rule.rule())
+  zoning = Zoning { cell_size: 75, street_wall, cap, street, side, rear }
+  expect heights(zoning, rows.map(row => row.utf8_lossy()).join("\n")) == expected
+}
