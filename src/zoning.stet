@@ -3,7 +3,7 @@ import ./lots { Cell, Coordinate, Kind, Lot, Side }
 
 // These ranges are far beyond any real zoning. They keep the arithmetic exact and in range.
 pub type Centimeters = Int where 0 <= it <= 1_000_000
-pub type Spacing = Centimeters where it >= 1
+pub type Spacing = Int where 1 <= it <= 1_000_000  // centimeters too
 pub type Setback = Int where 0 <= it <= 1_000_000
 pub type Slope = Decimal(3) where 0 <= it <= 1000  // rise over run
 
