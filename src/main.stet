@@ -2,6 +2,7 @@
 import cli
 import io
 import system
+import ./fields { Field }
 import ./floors
 import ./lots
 import ./zoning { Centimeters, Rule, Setback, Slope, Spacing, Zoning }
@@ -20,6 +21,7 @@ data Options {
   rear_setback: Setback = 0,    // cells to keep clear along the rear
   cell_size: Spacing = 100,     // the width of a cell
   floor_height: Spacing = 300,  // from one floor to the next
+  heights: Bool,                // print each cell's height as CSV, in place of the floors
 }
 
 Options is cli.Cli {
@@ -57,7 +59,12 @@ fn read_lot(file: cli.File?) -> lots.Lot {
 fn run(options: Options) {
   lot = read_lot(options.plan)
   columns = zoning.envelope(options.zoning(), lot)
-  report = floors.report(floors.stack(columns, options.cell_size, options.floor_height))
+  report = if options.heights {
+    Field(columns).csv()
+  } else {
+    floors.report(floors.stack(columns, options.cell_size, options.floor_height))
+  }
+
   io.with_stdout(print => print(report)) catch e {
     fail Failure { exit_code: 3, message: "the output is incomplete: {e.text()}" }
   }

@@ -47,6 +47,28 @@ test "the cell size and the floor height can be chosen" with scenarios {
   })
 }
 
+test "--heights prints each cell's height, and nothing outside the lot" with scenarios {
+  ell = "  RR\n I##I\nI###I\n SSS"
+  with_tool(() => {
+    expect run_command("{rules} --heights", input: ell)
+      == CommandResult { stdout: ",900,900\n600,600,600\n" }
+  })
+}
+
+test "each side's slope and setback reach that side" with scenarios {
+  options = "--side-slope 0.5 --rear-slope 0.2 --rear-setback 1 --heights"
+  with_tool(() => {
+    expect run_command("lot {rules} {options}").stdout.lines() == [
+      "0,0,0,0",
+      "600,600,600,600",
+      "600,620,620,600",
+      "600,640,640,600",
+      "600,650,650,600",
+      "600,600,600,600",
+    ]
+  })
+}
+
 test "a bad plan exits with 1, and one that can't be read with 2" with scenarios {
   with_tool(() => {
     expect run_command(rules, input: [0xff]).stderr
