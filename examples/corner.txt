@@ -1,34 +1,34 @@
                RRRRRRRRRRRRRRRRRRRRRR
-              I######################S
-              I######################S
-              I######################S
-              I######################S
-              I######################S
-              I######################S
-              I######################S
-              I######################S
-              I######################S
-              I######################S
-              I######################S
-              I######################S
-              I######################S
- IIIIIIIIIIIIII######################S
-I####################################S
-I####################################S
-I####################################S
-I####################################S
-I####################################S
-I####################################S
-I####################################S
-I####################################S
-I####################################S
-I####################################S
-I####################################S
-I####################################S
-I####################################S
-I####################################S
-I####################################S
-I####################################S
+              I######################W
+              I######################W
+              I######################W
+              I######################W
+              I######################W
+              I######################W
+              I######################W
+              I######################W
+              I######################W
+              I######################W
+              I######################W
+              I######################W
+              I######################W
+ IIIIIIIIIIIIII######################W
+I####################################W
+I####################################W
+I####################################W
+I####################################W
+I####################################W
+I####################################W
+I####################################W
+I####################################W
+I####################################W
+I####################################W
+I####################################W
+I####################################W
+I####################################W
+I####################################W
+I####################################W
+I####################################W
 I###################################S
 I##################################S
 I#################################S

@@ -9,8 +9,10 @@ pub type Coordinate = Int where 0 <= it <= max_plan_size
 // The square between the grid lines x and x + 1, and y and y + 1. x runs east, and y runs south.
 pub data Cell { x: Coordinate, y: Coordinate }
 
+// A corner lot's streets may have planes of different slopes, so there are two marks for a street.
 pub table Kind | mark: Char {
   street       | 'S'
+  wide_street  | 'W'
   side         | 'I'
   rear         | 'R'
 }
@@ -40,9 +42,9 @@ pub fn PlanError.message(self) -> Text {
   match self {
     :no_cells => "the plan has no cells: draw each one as #"
     :too_large => "the plan has more than {max_plan_size.with_commas()} lines or columns"
-    :unknown_mark(cell) => "{cell.place()}: expected #, S, I, R, a dot or a space"
+    :unknown_mark(cell) => "{cell.place()}: expected #, S, W, I, R, a dot or a space"
     :unmarked_edge(cell, facing) =>
-      "{cell.place()}: mark this cell's {facing} edge as S (street), I (side) or R (rear)"
+      "{cell.place()}: mark this cell's {facing} edge as S or W (street), I (side) or R (rear)"
   }
 }
 

@@ -8,11 +8,13 @@ import ./lots
 import ./zoning { Centimeters, Rule, Setback, Slope, Spacing, Zoning }
 
 // Finds the largest building that a lot's zoning allows, and prints the area of each floor.
-// In the plan, # is a cell, and S (street), I (side) or R (rear) beside it marks its edge.
+// In the plan, # is a cell, and S (street), W (wide street), I (side) or R (rear) beside it marks
+// its edge.
 data Options {
   plan: cli.File?,              // the lot, with north at the top (default: standard input)
   street_wall: Centimeters,     // the height at which the planes start
   street_slope: Slope,          // how far a street's plane rises for each unit that it leans back
+  wide_slope: Slope?,           // the same for a wide street, if it differs
   side_slope: Slope?,           // the same for the sides, if they have planes
   rear_slope: Slope?,           // the same for the rear, if it has one
   cap: Centimeters,             // the greatest height anywhere
@@ -28,6 +30,7 @@ Options is cli.Cli {
   plan as "PLAN"
   street_wall as "--street-wall CM"
   street_slope as "--street-slope RISE"
+  wide_slope as "--wide-slope RISE"
   side_slope as "--side-slope RISE"
   rear_slope as "--rear-slope RISE"
   cap as "--cap CM"
@@ -41,6 +44,7 @@ fn Options.zoning(self) -> Zoning {
     street_wall: @street_wall,
     cap: @cap,
     street: Rule { setback: @street_setback, slope: @street_slope },
+    wide_street: Rule { setback: @street_setback, slope: @wide_slope else @street_slope },
     side: Rule { setback: @side_setback, slope: @side_slope },
     rear: Rule { setback: @rear_setback, slope: @rear_slope },
   }

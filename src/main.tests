@@ -69,6 +69,16 @@ test "each side's slope and setback reach that side" with scenarios {
   })
 }
 
+test "a wide street has the street's setback, and its slope unless it's given one" with scenarios {
+  through = " IIIIIII\nS#######W\n IIIIIII"
+  command = "{rules} --street-setback 1 --heights"
+  with_tool(() => {
+    expect run_command(command, input: through).stdout == "0,600,900,1200,900,600,0\n"
+    expect run_command("{command} --wide-slope 5.6", input: through).stdout
+      == "0,600,900,1200,1160,600,0\n"
+  })
+}
+
 test "a bad plan exits with 1, and one that can't be read with 2" with scenarios {
   with_tool(() => {
     expect run_command(rules, input: [0xff]).stderr

@@ -18,6 +18,7 @@ pub data Zoning {
   street_wall: Centimeters,
   cap: Centimeters,
   street: Rule,
+  wide_street: Rule,
   side: Rule,
   rear: Rule,
 }
@@ -27,11 +28,13 @@ pub data Column { cell: Cell, height: Centimeters }
 
 fn Zoning.rule(self, kind: Kind) -> Rule {
   claim if kind is :street { result == @street }
+  claim if kind is :wide_street { result == @wide_street }
   claim if kind is :side { result == @side }
   claim if kind is :rear { result == @rear }
 
   match kind {
     :street => @street
+    :wide_street => @wide_street
     :side => @side
     :rear => @rear
   }

@@ -8,6 +8,7 @@ const plain = Zoning {
   street_wall: 1000,
   cap: 5000,
   street: open,
+  wide_street: open,
   side: open,
   rear: open,
 }
@@ -92,12 +93,12 @@ fn model_distance(rows: [List<u8>], x: Int, y: Int, letter: u8) -> Int? {
 
 // A block of 7 by 7 cells, with any letters around it and up to four cut into it.
 test "a lot of any shape gets the heights of a plain model" (
-  rules: [SmallRule; 3],
+  rules: [SmallRule; 4],
   street_wall: Low,
   cap: Low,
   seed: u16,
 ) {
-  letters = "SIR".bytes
+  letters = "SWIR".bytes
   var rng = random.new(seed), rows = List.filled(9, List.filled(9, u8('#')))
   for y in 0..9 {
     for x in 0..9 {
@@ -129,7 +130,7 @@ test "a lot of any shape gets the heights of a plain model" (
     }
   }
 
-  [street, side, rear] = arrays.map(rules, rule => rule.rule())
-  zoning = Zoning { cell_size: 75, street_wall, cap, street, side, rear }
+  [street, wide_street, side, rear] = arrays.map(rules, rule => rule.rule())
+  zoning = Zoning { cell_size: 75, street_wall, cap, street, wide_street, side, rear }
   expect heights(zoning, rows.map(row => row.utf8_lossy()).join("\n")) == expected
 }
