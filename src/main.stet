@@ -5,9 +5,11 @@ import system
 import ./fields { Field }
 import ./floors
 import ./lots
+import ./picture
+import ./relief { Altitude, Azimuth, Relief, Sun }
 import ./zoning { Centimeters, Rule, Setback, Slope, Spacing, Zoning }
 
-// Finds the largest building that a lot's zoning allows, and prints the area of each floor.
+// Finds the largest building that a lot's zoning allows, draws it, and prints each floor's area.
 // In the plan, # is a cell, and S (street), W (wide street), I (side) or R (rear) beside it marks
 // its edge.
 data Options {
@@ -23,6 +25,9 @@ data Options {
   rear_setback: Setback = 0,    // cells to keep clear along the rear
   cell_size: Spacing = 100,     // the width of a cell
   floor_height: Spacing = 300,  // from one floor to the next
+  out: cli.File?,               // where to save the hillshaded picture, as SVG
+  sun_azimuth: Azimuth = 315,   // degrees clockwise from north
+  sun_altitude: Altitude = 45,  // degrees above the horizon
   heights: Bool,                // print each cell's height as CSV, in place of the floors
 }
 
@@ -36,6 +41,9 @@ Options is cli.Cli {
   cap as "--cap CM"
   cell_size as "--cell-size CM"
   floor_height as "--floor-height CM"
+  out as "-o --out FILE"
+  sun_azimuth as "--sun-azimuth DEG"
+  sun_altitude as "--sun-altitude DEG"
 }
 
 fn Options.zoning(self) -> Zoning {
@@ -60,9 +68,28 @@ fn read_lot(file: cli.File?) -> lots.Lot {
   lots.parse(bytes.utf8_lossy()) catch e { fail Failure { exit_code: 1, message: e.message() } }
 }
 
+fn save_picture(out: Path, plan: Path?, svg: Str) {
+  {
+    if plan is some(path) and io.is_same_file(path, out) {
+      fail Failure { exit_code: 2, message: "the picture would replace the plan" }
+    }
+
+    io.save(out, svg)
+  } catch io.Error(e) {
+    fail Failure { exit_code: 3, message: "{e}" }
+  }
+}
+
 fn run(options: Options) {
   lot = read_lot(options.plan)
   columns = zoning.envelope(options.zoning(), lot)
+  if options.out is some(out) {
+    sun = Sun { azimuth: options.sun_azimuth, altitude: options.sun_altitude }
+    lighting = Relief { sun, cell_size: options.cell_size, tallest: floors.tallest(columns) }
+    svg = picture.draw(Field(columns), columns, lot.sides, lighting)
+    save_picture(out.path(), options.plan?.path(), svg)
+  }
+
   report = if options.heights {
     Field(columns).csv()
   } else {

@@ -1,5 +1,5 @@
 // These tests run the real main on a simulated machine.
-import server/scenarios { CommandResult, run_command }
+import server/scenarios { CommandResult, check_all_or_nothing, read_file, run_command }
 
 const plan = """
   .RRRR
@@ -79,6 +79,34 @@ test "a wide street has the street's setback, and its slope unless it's given on
   })
 }
 
+test "it saves a picture for the chosen sun, and still prints the floors" with scenarios {
+  with_tool(() => {
+    expect run_command("lot {rules} -o a.svg --sun-azimuth 200.5 --sun-altitude 30")
+      == run_command("lot {rules}")
+    svg = read_file("a.svg") else ""
+    expect svg.starts_with("<svg ") and svg.contains("Sun at 200.5°, 30° up")
+    expect svg.contains(">13 m<")
+  })
+}
+
+test "the picture never replaces the plan" with scenarios {
+  with_tool(() => {
+    expect run_command("lot {rules} -o ./lot")
+      == CommandResult { exit_code: 2, stderr: "envelope: the picture would replace the plan\n" }
+    expect read_file("lot") == plan
+  })
+}
+
+test "a picture that can't be saved exits with 3" with scenarios {
+  with_tool(() => {
+    expect run_command("lot {rules} -o nowhere/a.svg").exit_code == 3
+  })
+}
+
+test "whatever fails, the picture is saved whole or not at all" with scenarios {
+  with_tool(() => check_all_or_nothing("lot {rules} -o a.svg"))
+}
+
 test "a bad plan exits with 1, and one that can't be read with 2" with scenarios {
   with_tool(() => {
     expect run_command(rules, input: [0xff]).stderr
@@ -100,6 +128,9 @@ test "a number that's out of range is refused by its option's name" with scenari
       ("--cell-size", "1000001"),
       ("--rear-setback", "-1"),
       ("--side-slope", "-0.5"),
+      ("--sun-azimuth", "361"),
+      ("--sun-altitude", "-1"),
+      ("--sun-altitude", "nan"),
       ("--side-slope", "0.5774"),
     ] {
       refused = run_command("lot {rules} {option} {value}")

@@ -1,0 +1,162 @@
+// Draws the hillshaded envelope as an SVG map with a legend. On the map, a cell is one unit wide,
+// and the lot's top left corner is at 0, 0.
+import markup
+import shading { Rgb, Vec2, vec2 }
+import ./fields { Field }
+import ./lots { Kind, Side }
+import ./relief { Relief, Sun, ramp }
+import ./zoning { Column }
+
+const map_pixels = 720
+const paper = "#f7f4ee"
+const ink = "#2b2f38"
+const yard_color = "#dbe3c9"
+
+table side_style(kind: Kind) -> (Str, Str) {
+  :street      => ("Street", "#59606e")
+  :wide_street => ("Wide street", "#1c2029")
+  :side        => ("Side", "#3f7fbf")
+  :rear        => ("Rear", "#a2569c")
+}
+
+fn css(color: Rgb) -> Text {
+  "#" + color.opaque().to_packed().le_bytes()[..3].map(byte => Int(byte).hex(2)).join("")
+}
+
+type Meters = Decimal(2)
+
+fn meters(centimeters: Int) -> Text {
+  "{Meters.units(centimeters).text().without_trailing_zeros()} m"
+}
+
+// Neighbors in a row that share a value, which are drawn as one shape.
+data Run<T> { x: Int, y: Int, width: Int, value: T }
+
+fn runs<T: Equal + Copy>(
+  field: Field,
+  columns: [Column],
+  value_of: fn(Column) -> T,
+) -> List<Run<T>> {
+  var found = List<Run<T>>()
+  for column in columns {
+    (x, y) = (column.cell.x - field.left, column.cell.y - field.top)
+    value = value_of(column)
+    if found.last() is some(run) and run.y == y and run.x + run.width == x and run.value == value {
+      found[found.size - 1].width += 1
+    } else {
+      found.push(Run { x, y, width: 1, value })
+    }
+  }
+
+  found
+}
+
+fn roofs(field: Field, columns: [Column], relief: Relief) -> List<Html> {
+  colors = runs(field, columns, column => {
+    relief.roof_color(field, column.cell.x, column.cell.y).map(color => css(color)) else yard_color
+  })
+
+  colors.map(run => """
+    <rect x="{run.x}" y="{run.y}" width="{run.width}" height="1" fill="{run.value}"/>
+    """)
+}
+
+fn lot_line(field: Field, side: Side) -> Html {
+  (_, color) = side_style(side.kind)
+  path = "M{side.left - field.left} {side.top - field.top}h{side.right - side.left}v{side.bottom - side.top}"
+  """
+    <path d="{path}" stroke="{color}" vector-effect="non-scaling-stroke"/>
+    """
+}
+
+// The square of ground that the map shows.
+data Frame { corner: Vec2, size: F32 }
+
+fn frame_around(field: Field) -> Frame {
+  lot = vec2(F32(field.right - field.left), F32(field.bottom - field.top))
+  size = lot.max_abs_component() * 1.2
+  Frame { corner: (lot - vec2(size, size)) / 2, size }
+}
+
+fn label(x: Int, y: Int, text: Str) -> Html { "<text x='{x}' y='{y}'>{text}</text>" }
+
+fn height_key(tallest: Int) -> Html {
+  if tallest == 0 { return label(0, 12, "Nothing may be built") }
+  var stops = List<Html>()
+  for at, color in ramp {
+    stops.push("<stop offset='{at * 100 / (ramp.size - 1)}%' stop-color='{css(color)}'/>")
+  }
+
+  marks =
+    [0, 1, 2, 3, 4].map(quarter => label(32, 215 - 45 * quarter, meters(tallest * quarter / 4)))
+  """
+    <linearGradient id="ramp" x1="0" y1="1" x2="0" y2="0">{stops}</linearGradient>
+    {label(0, 12, "Allowed height")}<rect y="30" width="22" height="180" fill="url(#ramp)"/>{marks}
+    """
+}
+
+fn ground_key(sides: [Side]) -> List<Html> {
+  var rows: List<Html> = [
+    "<rect width='22' height='14' fill='{yard_color}'/>{label(32, 12, "Kept clear")}",
+  ]
+  for kind in Kind.all {
+    if not sides.any(side => side.kind == kind) { continue }
+    (name, color) = side_style(kind)
+    y = 24 * rows.size
+    rows.push("<rect y='{y + 5}' width='22' height='4' fill='{color}'/>{label(32, y + 12, name)}")
+  }
+
+  rows
+}
+
+fn compass(sun: Sun) -> Html {
+  at = sun.bearing() * 34
+  """
+    <g transform="translate(42 42)">
+      <circle r="34" fill="none" stroke="#b9b5ab"/><path d="M0 -22l7 30l-7 -6l-7 6z"/>
+      <text y="-42" text-anchor="middle">N</text>
+      <circle cx="{at.x.to_fixed(1)}" cy="{at.y.to_fixed(1)}" r="7" fill="#f5b21a"/>
+    </g>
+    {label(0, 104, "Sun at {sun.azimuth}°, {sun.altitude}° up")}
+    """
+}
+
+// Its length is the largest power of ten centimeters, or two or five times one, that fits.
+fn scale_bar(frame: Frame, cell_size: Int) -> Html {
+  pixels_per_centimeter = F32(map_pixels) / (frame.size * F32(cell_size))
+  var length = 1
+  for power in 0..=12 {
+    for multiple in [1, 2, 5] {
+      candidate = multiple * 10.pow(power)
+      if F32(candidate) * pixels_per_centimeter <= 170 { length = candidate }
+    }
+  }
+
+  pixels = (F32(length) * pixels_per_centimeter).to_fixed(1)
+  "<rect width='{pixels}' height='4'/>{label(0, 22, meters(length))}"
+}
+
+pub fn draw(field: Field, columns: [Column], sides: [Side], relief: Relief) -> Text {
+  frame = frame_around(field)
+  view = "{frame.corner.x} {frame.corner.y} {frame.size} {frame.size}"
+  picture: Html = """
+    <svg xmlns="http://www.w3.org/2000/svg" width="940" height="{map_pixels}" viewBox="0 0 940 {map_pixels}">
+    <title>Zoning envelope</title>
+    <rect width="100%" height="100%" fill="{paper}"/>
+    <svg width="{map_pixels}" height="{map_pixels}" viewBox="{view}">
+    <g shape-rendering="crispEdges">{roofs(field, columns, relief)}</g>
+    <g stroke-width="4" stroke-linecap="round">{sides.map(side => lot_line(field, side))}</g>
+    </svg>
+    <g transform="translate({map_pixels} 0)" font-family="sans-serif" font-size="14" fill="{ink}">
+    <rect width="220" height="100%" fill="#fff"/>
+    <text x="24" y="42" font-size="18" font-weight="bold">Zoning envelope</text>
+    <g transform="translate(24 68)">{height_key(relief.tallest)}</g>
+    <g transform="translate(24 312)">{ground_key(sides)}</g>
+    <g transform="translate(24 510)">{compass(relief.sun)}</g>
+    <g transform="translate(24 660)">{scale_bar(frame, relief.cell_size)}</g>
+    </g>
+    </svg>
+
+    """
+  picture.into_text()
+}
