@@ -7,8 +7,8 @@ pub type Azimuth = F32 where 0 <= it <= 360  // degrees clockwise from north
 pub type Altitude = F32 where 0 <= it <= 90  // degrees above the horizon
 pub data Sun { azimuth: Azimuth, altitude: Altitude }
 
-const sunlight = rgb(0.85, 0.78, 0.66)
-const skylight = rgb(0.36, 0.40, 0.48)
+const sunlight = rgb(0.66, 0.60, 0.42)
+const skylight = rgb(0.44, 0.46, 0.68)
 
 // The tints from the ground to the tallest roof.
 pub const ramp: List<Rgb> = [
@@ -34,14 +34,22 @@ fn Sun.light(self, normal: Vec3) -> Rgb {
   sunlight * saturate(facing) + skylight * (0.7 + 0.3 * facing + 0.15 * normal.z)
 }
 
-// The roof's rise from one cell to the next along an axis. The drop to a setback or to the lot's
-// edge is a wall, so it doesn't tilt the roof above it.
-fn rise(field: Field, x: Int, y: Int, dx: Int, dy: Int, height: Centimeters) -> F32 {
+fn roof_height(field: Field, x: Int, y: Int) -> Int? {
+  height = try field.at(x, y)
+  if height == 0 { none } else { height }
+}
+
+// The roof's mean rise from one cell to the next along an axis, over the 3 by 3 cells around x, y.
+// The drop to a setback or to the lot's edge is a wall, so it doesn't tilt the roof above it.
+fn rise(field: Field, x: Int, y: Int, dx: Int, dy: Int) -> F32 {
   var total = 0, steps = 0
-  for way in [-1, 1] {
-    if field.at(x + way * dx, y + way * dy) is some(neighbor) and neighbor > 0 {
-      total += way * (neighbor - height)
-      steps += 1
+  for (across, weight) in [(-1, 1), (0, 2), (1, 1)] {
+    (u, v) = (x + across * dy, y + across * dx)
+    middle = roof_height(field, u, v) else continue
+    for way in [-1, 1] {
+      neighbor = roof_height(field, u + way * dx, v + way * dy) else continue
+      total += weight * way * (neighbor - middle)
+      steps += weight
     }
   }
 
@@ -59,9 +67,8 @@ pub data Relief { sun: Sun, cell_size: Spacing, tallest: Centimeters }
 
 // Returns none where nothing is built.
 pub fn Relief.roof_color(self, field: Field, x: Int, y: Int) -> Rgb? {
-  height = try field.at(x, y)
-  if height == 0 { return none }
-  slope = vec2(rise(field, x, y, 1, 0, height), rise(field, x, y, 0, 1, height)) / F32(@cell_size)
+  height = try roof_height(field, x, y)
+  slope = vec2(rise(field, x, y, 1, 0), rise(field, x, y, 0, 1)) / F32(@cell_size)
   normal = vec3(-slope.x, -slope.y, 1).normalize() else panic("a roof's normal points up")
   tint(F32(height) / F32(@tallest)) * @sun.light(normal)
 }

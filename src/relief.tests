@@ -38,6 +38,13 @@ test "a flat roof is lit evenly right up to its walls, and the yard has no roof"
   expect Relief { sun, cell_size: 100, tallest: 1000 }.roof_color(block, 0, 2) is none
 }
 
+test "the corner of a hipped roof is shaded as a slope, though its neighbors are level with it" {
+  pyramid = field_of(9, (x, y) => 1000 - 200 * max((x - 4).abs(), (y - 4).abs()))
+  flat = field_of(9, (_, _) => 200)
+  sun = Sun { azimuth: 315, altitude: 45 }
+  expect brightness(pyramid, sun, 8, 8) < brightness(flat, sun, 8, 8)
+}
+
 test "the tints run from one end of the ramp to the other" {
   expect tint(0) == ramp[0] and tint(0.5) == ramp[2]
   expect tint(1).g.is_near(ramp[4].g, 0.0001)
