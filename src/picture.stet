@@ -5,11 +5,13 @@ import shading { Rgb, Vec2, vec2 }
 import ./fields { Field }
 import ./lots { Kind, Side }
 import ./relief { Relief, Sun, ramp }
-import ./zoning { Column }
+import ./zoning { Centimeters, Column }
 
 const map_pixels = 720
 const paper = "#f7f4ee"
 const ink = "#2b2f38"
+const shadow_color = "#27325c"
+const shadow_opacity = 0.24
 const yard_color = "#dbe3c9"
 
 table side_style(kind: Kind) -> (Str, Str) {
@@ -51,14 +53,58 @@ fn runs<T: Equal + Copy>(
   found
 }
 
+fn rectangle<T>(run: Run<T>, fill: Str) -> Html {
+  """
+    <rect x="{run.x}" y="{run.y}" width="{run.width}" height="1" fill="{fill}"/>
+    """
+}
+
+fn yards(levels: [Run<Centimeters>]) -> List<Html> {
+  levels.filter(run => run.value == 0).map(run => rectangle(run, yard_color))
+}
+
 fn roofs(field: Field, columns: [Column], relief: Relief) -> List<Html> {
   colors = runs(field, columns, column => {
-    relief.roof_color(field, column.cell.x, column.cell.y).map(color => css(color)) else yard_color
+    relief.roof_color(field, column.cell.x, column.cell.y).map(color => css(color))
   })
 
-  colors.map(run => """
-    <rect x="{run.x}" y="{run.y}" width="{run.width}" height="1" fill="{run.value}"/>
-    """)
+  colors.filter_map(run => rectangle(run, try run.value))
+}
+
+// A path that sweeps each block from its corner nearest the sun to the end of its shadow.
+fn ground_shadow(levels: [Run<Centimeters>], relief: Relief, frame: Frame) -> Text {
+  // Every block starts at the same corner, so that they wind the same way and overlaps stay filled.
+  sun = relief.sun.bearing()
+  var path = ""
+  for run in levels {
+    if run.value == 0 { continue }
+    (x, width) = if sun.x <= 0 { (run.x, run.width) } else { (run.x + run.width, -run.width) }
+    (y, depth) = if sun.y <= 0 { (run.y, 1) } else { (run.y + 1, -1) }
+    reach = relief.shadow(run.value, 2 * frame.size)
+    path.add("M{x} {y}h{width}l{point(reach)}v{depth}h{-width}l{point(-reach)}z")
+  }
+
+  path
+}
+
+fn point(at: Vec2) -> Text { "{at.x.to_fixed(2)} {at.y.to_fixed(2)}" }
+
+// A path along the building's outer walls.
+fn walls(field: Field, columns: [Column]) -> Text {
+  var path = ""
+  for column in columns {
+    if column.height == 0 { continue }
+    for (dx, dy) in [(0, -1), (1, 0), (0, 1), (-1, 0)] {
+      if field.at(column.cell.x + dx, column.cell.y + dy) is some(height) and height > 0 {
+        continue
+      }
+
+      (x, y) = (column.cell.x - field.left + max(dx, 0), column.cell.y - field.top + max(dy, 0))
+      path.add("M{x} {y}{if dx == 0 { "h" } else { "v" }}1")
+    }
+  }
+
+  path
 }
 
 fn lot_line(field: Field, side: Side) -> Html {
@@ -72,10 +118,12 @@ fn lot_line(field: Field, side: Side) -> Html {
 // The square of ground that the map shows.
 data Frame { corner: Vec2, size: F32 }
 
-fn frame_around(field: Field) -> Frame {
+// Fits the lot and its shadow, unless that's so long that the lot would be hard to see.
+fn frame_around(field: Field, relief: Relief) -> Frame {
   lot = vec2(F32(field.right - field.left), F32(field.bottom - field.top))
-  size = lot.max_abs_component() * 1.2
-  Frame { corner: (lot - vec2(size, size)) / 2, size }
+  shadow = relief.shadow(relief.tallest, lot.max_abs_component() * 0.6)
+  size = (lot + shadow.abs()).max_abs_component() * 1.12
+  Frame { corner: (lot + shadow - vec2(size, size)) / 2, size }
 }
 
 fn label(x: Int, y: Int, text: Str) -> Html { "<text x='{x}' y='{y}'>{text}</text>" }
@@ -98,6 +146,10 @@ fn height_key(tallest: Int) -> Html {
 fn ground_key(sides: [Side]) -> List<Html> {
   var rows: List<Html> = [
     "<rect width='22' height='14' fill='{yard_color}'/>{label(32, 12, "Kept clear")}",
+    """
+      <rect y="24" width="22" height="14" fill="{shadow_color}" opacity="{shadow_opacity}"/>
+      {label(32, 36, "Ground shadow")}
+      """,
   ]
   for kind in Kind.all {
     if not sides.any(side => side.kind == kind) { continue }
@@ -137,14 +189,18 @@ fn scale_bar(frame: Frame, cell_size: Int) -> Html {
 }
 
 pub fn draw(field: Field, columns: [Column], sides: [Side], relief: Relief) -> Text {
-  frame = frame_around(field)
+  frame = frame_around(field, relief)
+  levels = runs(field, columns, column => column.height)
   view = "{frame.corner.x} {frame.corner.y} {frame.size} {frame.size}"
   picture: Html = """
     <svg xmlns="http://www.w3.org/2000/svg" width="940" height="{map_pixels}" viewBox="0 0 940 {map_pixels}">
     <title>Zoning envelope</title>
     <rect width="100%" height="100%" fill="{paper}"/>
     <svg width="{map_pixels}" height="{map_pixels}" viewBox="{view}">
+    <g shape-rendering="crispEdges">{yards(levels)}</g>
+    <path d="{ground_shadow(levels, relief, frame)}" fill="{shadow_color}" opacity="{shadow_opacity}"/>
     <g shape-rendering="crispEdges">{roofs(field, columns, relief)}</g>
+    <path d="{walls(field, columns)}" stroke="{ink}" shape-rendering="crispEdges" vector-effect="non-scaling-stroke"/>
     <g stroke-width="4" stroke-linecap="round">{sides.map(side => lot_line(field, side))}</g>
     </svg>
     <g transform="translate({map_pixels} 0)" font-family="sans-serif" font-size="14" fill="{ink}">

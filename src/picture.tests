@@ -41,6 +41,19 @@ test "the map has the yard, the roof and the street, and the legend explains the
   expect svg.contains(`cx="-34.0"`) and svg.contains("Sun at 270°, 45° up")
 }
 
+test "a block's shadow runs from its sunny corner, away from the sun" {
+  // The block is two cells wide and two high, so its shadow is 2 long, or 1.41 each way.
+  expect drawn([0, 200, 200], Sun { azimuth: 315, altitude: 45 })
+    .contains(`"M1 0h2l1.41 1.41v1h-2l-1.41 -1.41z"`)
+  expect drawn([0, 200, 200], Sun { azimuth: 135, altitude: 45 })
+    .contains(`"M3 1h-2l-1.41 -1.41v-1h2l1.41 1.41z"`)
+}
+
+test "walls go around the building, and not between its cells" {
+  columns = row_of([0, 300, 600])
+  expect walls(Field(columns), columns) == "M1 0h1M1 1h1M1 0v1M2 0h1M3 0v1M2 1h1"
+}
+
 test "the scale bar is true to the map" {
   // 720 pixels show 60 cells of half a meter, so 5 m is 120 pixels.
   expect scale_bar(Frame { corner: vec2(0, 0), size: 60 }, 50).text()

@@ -65,6 +65,15 @@ fn tint(share: F32) -> Rgb {
 
 pub data Relief { sun: Sun, cell_size: Spacing, tallest: Centimeters }
 
+// How far a height's shadow falls across level ground, in cells. A setting sun's has no end, so
+// it's cut off at `longest`.
+pub fn Relief.shadow(self, height: Centimeters, longest: F32) -> Vec2 {
+  run = F32(height) / F32(@cell_size)
+  slope = @sun.altitude.to_radians().tan().abs()
+  length = if height == 0 { 0 } else if run >= longest * slope { longest } else { run / slope }
+  @sun.bearing() * -length
+}
+
 // Returns none where nothing is built.
 pub fn Relief.roof_color(self, field: Field, x: Int, y: Int) -> Rgb? {
   height = try roof_height(field, x, y)

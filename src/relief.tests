@@ -45,6 +45,20 @@ test "the corner of a hipped roof is shaded as a slope, though its neighbors are
   expect brightness(pyramid, sun, 8, 8) < brightness(flat, sun, 8, 8)
 }
 
+test "a shadow points away from the sun, and grows as the sun sinks" {
+  // In hundredths of a cell, for a roof that's 20 cells high.
+  for (azimuth, altitude, east, south) in [
+    (180, 45, 0, -2000),
+    (270, 30, 3464, 0),
+    (90, 0, -10_000, 0),
+    (0, 90, 0, 0),
+  ] {
+    sun = Sun { azimuth: F32(azimuth), altitude: F32(altitude) }
+    shadow = Relief { sun, cell_size: 50, tallest: 1000 }.shadow(1000, 100)
+    expect (shadow - vec2(F32(east), F32(south)) / 100).length() < 0.01
+  }
+}
+
 test "the tints run from one end of the ramp to the other" {
   expect tint(0) == ramp[0] and tint(0.5) == ramp[2]
   expect tint(1).g.is_near(ramp[4].g, 0.0001)
