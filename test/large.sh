@@ -1,0 +1,22 @@
+#!/bin/sh
+# Runs the built program, $PROGRAM, on a million cells, and on the largest numbers that it accepts.
+set -eu
+
+awk 'BEGIN {
+  for (i = 0; i < 1000; i++) { cells = cells "#"; rear = rear "R"; street = street "S" }
+  print " " rear
+  for (i = 0; i < 1000; i++) print "I" cells "I"
+  print " " street
+}' > square
+
+# The setbacks leave 980 by 900 cells, and each floor above the first is 30 rows shallower.
+rules="--cell-size 10 --street-wall 300 --street-slope 1 --cap 900"
+rules="$rules --street-setback 20 --side-setback 10 --rear-setback 80"
+"$PROGRAM" square $rules -o square.svg > out
+test "$(awk 'NR > 1 { printf "%s ", $NF }' out)" = "8820.00 8526.00 8232.00 25578.00 "
+test "$(tail -n 1 square.svg)" = "</svg>"
+test "$("$PROGRAM" square $rules --heights | wc -l)" -eq 1000
+
+printf ' RR\nI##I\n SS\n' | "$PROGRAM" --cell-size 1000000 --street-wall 1000000 \
+  --street-slope 1000 --cap 1000000 --floor-height 1 -o tall.svg > out
+test "$(tail -n 1 out | awk '{ print $NF }')" = "200000000000000.00"
