@@ -8,6 +8,8 @@
   not on the lot line. The first cell behind the setback is exactly as high as the street wall.
 - **Which sides have planes?** Every street has one. Sides and rears have one only if they're given
   a slope, and it starts at the street wall's height too.
+- **Why several slopes?** A corner lot's streets may differ, so a second street mark, `W`, has its
+  own slope. It shares the street's setback and wall height.
 - **When does a cell count toward a floor?** When the whole story fits, up to its ceiling. With 3 m
   floors, a cell that's 8.99 m high has two.
 
@@ -21,3 +23,16 @@
    for it.
 6. A lot with an unmarked edge is refused, since it would escape that side's limits.
 7. The picture is lit from where the sun is said to be.
+
+## Other rules
+- Every side limits every cell, even around a corner, across a gap or in a separate piece of the lot.
+- A letter marks every edge of the lot that it touches, so at an inside corner it marks two. One that
+  touches none is ignored.
+- A lot needn't have a street.
+- So that the arithmetic stays exact, lengths go up to 1,000,000 cm, setbacks to 1,000,000 cells,
+  slopes to 1,000, and a plan to 1,000,000 lines and columns.
+- Areas are exact, so they have four decimals when two aren't enough.
+- The map's colors run from the ground to that envelope's tallest cell, so they differ between maps.
+- The shadow is drawn on level ground only, and not on the building's own roofs. A long one runs off
+  the map.
+- The picture is saved only with `-o`. It replaces a file of that name, unless that's the named plan.
