@@ -1,4 +1,3 @@
-import arrays
 import random
 
 const open = Rule { setback: 0, slope: none }
@@ -130,7 +129,7 @@ test "a lot of any shape gets the heights of a plain model" (
     }
   }
 
-  [street, wide_street, side, rear] = arrays.map(rules, rule => rule.rule())
+  [street, wide_street, side, rear] = rules.map(rule => rule.rule()) else panic("there are four")
   zoning = Zoning { cell_size: 75, street_wall, cap, street, wide_street, side, rear }
   expect heights(zoning, rows.map(row => row.utf8_lossy()).join("\n")) == expected
 }
