@@ -1,4 +1,8 @@
 // A lot's cells and sides, and how they're read from a plan that's drawn in text.
+import ./drawing {
+  are_cells_of, has_cell, has_unmarked_edge, is_beside_blank, is_cell, is_in_reading_order,
+  is_known, is_readable, letter, mark_at,
+}
 
 // Far more than any lot needs. It keeps the arithmetic on distances from overflowing.
 const max_plan_size = 1_000_000
@@ -52,7 +56,25 @@ fn Cell.place(self) -> Text { "line {@y + 1}, column {@x + 1}" }
 
 type Square = outside | inside | marked(Kind)
 
+spec fn Square.is_drawn_as(self, mark: Char) -> Bool {
+  match self {
+    :outside => mark is ' ' | '.'
+    :inside => mark == '#'
+    :marked(kind) => mark == letter(kind)
+  }
+}
+
+spec fn is_row_of(row: [Square], marks: [Char]) -> Bool {
+  row.size == marks.size and every x, square in row { square.is_drawn_as(marks[x]) }
+}
+
+spec fn is_grid_of(rows: [List<Square>], plan: Str) -> Bool {
+  every x: Int, y: Int { square_at(rows, x, y).is_drawn_as(mark_at(plan, x, y)) }
+}
+
 fn read_square(mark: Char) -> Square? {
+  claim if result is some(square) { square.is_drawn_as(mark) } else { not is_known(mark) }
+
   if mark == '#' { return :inside }
   if mark is ' ' | '.' { return :outside }
   :marked(try Kind.all.first_where(kind => kind.mark == mark))
@@ -65,10 +87,21 @@ fn square_at(rows: [List<Square>], x: Int, y: Int) -> Square {
 }
 
 fn read_squares(plan: Str) -> List<List<Square>> {
+  claim succeeds == is_readable(plan)
+  claim if succeeds { is_grid_of(result, plan) }
+  claim if fails problem {
+    problem is :too_large
+      or (problem is :unknown_mark(cell) and not is_known(mark_at(plan, cell.x, cell.y)))
+  }
+
   var rows = List<List<Square>>()
   for y, line in plan.lines() {
+    invariant rows.size == y and every v in 0..y { is_row_of(rows[v], plan.lines()[v].char_list()) }
+
     var row = List<Square>()
     for x, mark in line.char_list() {
+      invariant is_row_of(row, line.char_list()[..x])
+
       if x >= max_plan_size or y >= max_plan_size { fail PlanError.too_large }
       row.push(read_square(mark) else fail PlanError.unknown_mark(Cell { x, y }))
     }
@@ -77,6 +110,26 @@ fn read_squares(plan: Str) -> List<List<Square>> {
   }
 
   rows
+}
+
+fn find_cells(rows: [List<Square>]) -> List<Cell> {
+  claim every cell in result { square_at(rows, cell.x, cell.y) is :inside }
+  claim every x: Int, y: Int {
+    if square_at(rows, x, y) is :inside {
+      any cell in result { cell.x == x and cell.y == y }
+    }
+  }
+
+  claim is_in_reading_order(result)
+
+  var cells = List<Cell>()
+  for y, row in rows {
+    for x, square in row {
+      if square is :inside { cells.push(Cell { x, y }) }
+    }
+  }
+
+  cells
 }
 
 fn Cell.edge(self, facing: Facing, kind: Kind) -> Side {
@@ -88,8 +141,20 @@ fn Cell.edge(self, facing: Facing, kind: Kind) -> Side {
   }
 }
 
+spec fn is_exposed(rows: [List<Square>], cell: Cell) -> Bool {
+  square_at(rows, cell.x, cell.y - 1) is :outside
+    or square_at(rows, cell.x + 1, cell.y) is :outside
+    or square_at(rows, cell.x, cell.y + 1) is :outside
+    or square_at(rows, cell.x - 1, cell.y) is :outside
+}
+
 // Follows the outline of the cells, and joins the edges that continue each other into sides.
 fn trace_sides(rows: [List<Square>], cells: [Cell]) -> List<Side> {
+  claim fails == any cell in cells { is_exposed(rows, cell) }
+  claim if fails problem {
+    problem is :unmarked_edge(cell, _) and cells.has(cell) and is_exposed(rows, cell)
+  }
+
   var sides = List<Side>()
 
   // Finds a side by the point where it ends so far. In reading order, it only grows east or south.
@@ -119,14 +184,19 @@ fn trace_sides(rows: [List<Square>], cells: [Cell]) -> List<Side> {
 
 // Reads a plan in which # is a cell of the lot, and a letter beside it marks the edge between them.
 pub fn parse(plan: Str) -> Lot {
-  rows = read_squares(plan.trim_prefix("\u{feff}"))
-  var cells = List<Cell>()
-  for y, row in rows {
-    for x, square in row {
-      if square is :inside { cells.push(Cell { x, y }) }
-    }
+  // A plan with an unmarked edge is always refused, and a sound one never is.
+  claim succeeds == (is_readable(plan) and has_cell(plan) and not has_unmarked_edge(plan))
+
+  // A refusal points at a real mistake.
+  claim if fails :unknown_mark(cell) { not is_known(mark_at(plan, cell.x, cell.y)) }
+  claim if fails :unmarked_edge(cell, _) {
+    is_cell(plan, cell.x, cell.y) and is_beside_blank(plan, cell.x, cell.y)
   }
 
+  claim if succeeds { are_cells_of(result.cells, plan) }
+
+  rows = read_squares(plan)
+  cells = find_cells(rows)
   if cells.is_empty() { fail PlanError.no_cells }
   sides = trace_sides(rows, cells)
   Lot { cells, sides }

@@ -42,6 +42,12 @@ test "a plan may be a million columns wide, and no more" {
   expect refusal("{indent}    ") == "the plan has more than 1,000,000 lines or columns"
 }
 
+test "a plan may be a million lines long, and no more" {
+  margin = "\n".repeat(999_997)
+  expect refusal("{margin} R\nI#I\n S") == "accepted"
+  expect refusal("{margin}\n R\nI#I\n S") == "the plan has more than 1,000,000 lines or columns"
+}
+
 test "every 3 by 2 drawing is refused exactly when a cell lies beside a blank" {
   for drawing in 0..729 {
     var rows = List.filled(4, List.filled(5, u8('R')))

@@ -1,0 +1,65 @@
+// What a plan's text means, for claims. It shares no helper with lots.parse, which it judges.
+import ./lots { Cell, Kind }
+
+// The character in column x of line y. All that's beyond the text is blank.
+pub spec fn mark_at(plan: Str, x: Int, y: Int) -> Char {
+  line = plan.lines().get(y) else return ' '
+  line.char_list().get(x) else ' '
+}
+
+pub spec fn is_cell(plan: Str, x: Int, y: Int) -> Bool { mark_at(plan, x, y) == '#' }
+
+pub spec fn is_blank(plan: Str, x: Int, y: Int) -> Bool { mark_at(plan, x, y) is ' ' | '.' }
+
+pub spec fn is_known(mark: Char) -> Bool { mark is '#' | ' ' | '.' | 'S' | 'W' | 'I' | 'R' }
+
+pub spec fn letter(kind: Kind) -> Char {
+  match kind {
+    :street => 'S'
+    :wide_street => 'W'
+    :side => 'I'
+    :rear => 'R'
+  }
+}
+
+// Whether every character is a known mark, within the first million lines and columns.
+pub spec fn is_readable(plan: Str) -> Bool {
+  every y, line in plan.lines() {
+    every x, mark in line.char_list() { is_known(mark) and x < 1_000_000 and y < 1_000_000 }
+  }
+}
+
+pub spec fn is_beside_blank(plan: Str, x: Int, y: Int) -> Bool {
+  is_blank(plan, x, y - 1)
+    or is_blank(plan, x + 1, y)
+    or is_blank(plan, x, y + 1)
+    or is_blank(plan, x - 1, y)
+}
+
+pub spec fn has_cell(plan: Str) -> Bool {
+  any x: Int, y: Int { is_cell(plan, x, y) }
+}
+
+pub spec fn has_unmarked_edge(plan: Str) -> Bool {
+  any x: Int, y: Int { is_cell(plan, x, y) and is_beside_blank(plan, x, y) }
+}
+
+pub spec fn is_in_reading_order(cells: [Cell]) -> Bool {
+  every later in 0..cells.size {
+    every earlier in 0..later {
+      cells[earlier].y < cells[later].y
+        or (cells[earlier].y == cells[later].y and cells[earlier].x < cells[later].x)
+    }
+  }
+}
+
+// Whether the list has each # of the plan once, in reading order, and nothing else.
+pub spec fn are_cells_of(cells: [Cell], plan: Str) -> Bool {
+  is_in_reading_order(cells)
+    and every cell in cells { is_cell(plan, cell.x, cell.y) }
+    and every x: Int, y: Int {
+      if is_cell(plan, x, y) {
+        any cell in cells { cell.x == x and cell.y == y }
+      }
+    }
+}
