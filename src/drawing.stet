@@ -1,5 +1,5 @@
 // What a plan's text means, for claims. It shares no helper with lots.parse, which it judges.
-import ./lots { Cell, Kind }
+import ./lots { Cell, Coordinate, Kind, Side }
 
 // The character in column x of line y. All that's beyond the text is blank.
 pub spec fn mark_at(plan: Str, x: Int, y: Int) -> Char {
@@ -62,4 +62,42 @@ pub spec fn are_cells_of(cells: [Cell], plan: Str) -> Bool {
         any cell in cells { cell.x == x and cell.y == y }
       }
     }
+}
+
+// One cell's width of lot line, which runs east or else south from the grid point x, y.
+pub data Edge { kind: Kind, x: Coordinate, y: Coordinate, runs_east: Bool }
+
+// Whether the edge lies between a # and its kind's letter, in either order.
+pub spec fn is_marked(plan: Str, edge: Edge) -> Bool {
+  one = mark_at(plan, edge.x, edge.y)
+  other = if edge.runs_east {
+    mark_at(plan, edge.x, edge.y - 1)
+  } else {
+    mark_at(plan, edge.x - 1, edge.y)
+  }
+
+  (one == '#' and other == letter(edge.kind)) or (other == '#' and one == letter(edge.kind))
+}
+
+pub spec fn is_straight(side: Side) -> Bool {
+  (side.left == side.right) != (side.top == side.bottom)
+}
+
+pub spec fn covers(side: Side, edge: Edge) -> Bool {
+  side.kind == edge.kind
+    and if edge.runs_east {
+      side.top == edge.y == side.bottom and side.left <= edge.x < side.right
+    } else {
+      side.left == edge.x == side.right and side.top <= edge.y < side.bottom
+    }
+}
+
+pub spec fn is_covered(sides: [Side], edge: Edge) -> Bool {
+  any side in sides { covers(side, edge) }
+}
+
+// Whether the sides cover every marked edge with its own kind, and nothing else.
+pub spec fn are_sides_of(sides: [Side], plan: Str) -> Bool {
+  every side in sides { is_straight(side) }
+    and every edge: Edge { is_covered(sides, edge) == is_marked(plan, edge) }
 }

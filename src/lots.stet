@@ -1,7 +1,7 @@
 // A lot's cells and sides, and how they're read from a plan that's drawn in text.
 import ./drawing {
-  are_cells_of, has_cell, has_unmarked_edge, is_beside_blank, is_cell, is_in_reading_order,
-  is_known, is_readable, letter, mark_at,
+  Edge, are_cells_of, are_sides_of, covers, is_covered, is_straight, has_cell, has_unmarked_edge,
+  is_beside_blank, is_cell, is_in_reading_order, is_known, is_readable, letter, mark_at,
 }
 
 // Far more than any lot needs. It keeps the arithmetic on distances from overflowing.
@@ -141,6 +141,61 @@ fn Cell.edge(self, facing: Facing, kind: Kind) -> Side {
   }
 }
 
+// The sides that have been found so far.
+type Outline {
+  sides: List<Side> = [],
+  // Finds a side by the point where it ends so far. In reading order, it only grows east or south.
+  ends: Map<(Facing, Kind, Int, Int), Int> = Map(),
+}
+  claim every side in @sides { is_straight(side) }
+  claim every key, at in @ends { 0 <= at < @sides.size and ends_at(@sides[at], key) }
+  claim every key, at in @ends {
+    every other, other_at in @ends {
+      if at == other_at { key == other }
+    }
+  }
+
+spec fn ends_at(side: Side, key: (Facing, Kind, Int, Int)) -> Bool {
+  (facing, kind, x, y) = key
+  side.kind == kind
+    and side.right == x
+    and side.bottom == y
+    and (side.top == side.bottom) == (facing is :north | :south)
+}
+
+// Adds one edge of a cell, as part of the side that it continues if there is one.
+fn Outline.add(edit self, cell: Cell, facing: Facing, kind: Kind) {
+  claim every edge: Edge {
+    is_covered(@sides, edge)
+      == (is_covered(old @sides, edge) or covers(cell.edge(facing, kind), edge))
+  }
+
+  edge = cell.edge(facing, kind)
+  at = @ends.swap_remove((facing, kind, edge.left, edge.top)) else @sides.size
+  if at == @sides.size {
+    @sides.push(edge)
+  } else {
+    @sides[at] = Side { ..@sides[at], right: edge.right, bottom: edge.bottom }
+  }
+
+  @ends[(facing, kind, edge.right, edge.bottom)] = at
+}
+
+// Whether the edge is on that face of the cell, and the square beyond it has the edge's mark.
+spec fn is_face(rows: [List<Square>], cell: Cell, facing: Facing, edge: Edge) -> Bool {
+  square_at(rows, cell.x + facing.dx, cell.y + facing.dy) == :marked(edge.kind)
+    and edge.runs_east == (facing.dx == 0)
+    and edge.x == cell.x + max(facing.dx, 0)
+    and edge.y == cell.y + max(facing.dy, 0)
+}
+
+spec fn borders(rows: [List<Square>], cell: Cell, edge: Edge) -> Bool {
+  is_face(rows, cell, :north, edge)
+    or is_face(rows, cell, :east, edge)
+    or is_face(rows, cell, :south, edge)
+    or is_face(rows, cell, :west, edge)
+}
+
 spec fn is_exposed(rows: [List<Square>], cell: Cell) -> Bool {
   square_at(rows, cell.x, cell.y - 1) is :outside
     or square_at(rows, cell.x + 1, cell.y) is :outside
@@ -155,31 +210,39 @@ fn trace_sides(rows: [List<Square>], cells: [Cell]) -> List<Side> {
     problem is :unmarked_edge(cell, _) and cells.has(cell) and is_exposed(rows, cell)
   }
 
-  var sides = List<Side>()
+  claim if succeeds {
+    every side in result { is_straight(side) }
+  }
 
-  // Finds a side by the point where it ends so far. In reading order, it only grows east or south.
-  var ends = Map<(Facing, Kind, Int, Int), Int>()
-  for cell in cells {
-    for facing in Facing.all {
-      kind = match square_at(rows, cell.x + facing.dx, cell.y + facing.dy) {
-        :inside => continue
-        :outside => fail PlanError.unmarked_edge(cell, facing: facing.name)
-        :marked(kind) => kind
-      }
-
-      edge = cell.edge(facing, kind)
-      at = ends.swap_remove((facing, kind, edge.left, edge.top)) else sides.size
-      if at == sides.size {
-        sides.push(edge)
-      } else {
-        sides[at] = Side { ..sides[at], right: edge.right, bottom: edge.bottom }
-      }
-
-      ends[(facing, kind, edge.right, edge.bottom)] = at
+  claim if succeeds {
+    every edge: Edge {
+      is_covered(result, edge) == any cell in cells { borders(rows, cell, edge) }
     }
   }
 
-  sides
+  var outline = Outline {}
+  for at, cell in cells {
+    invariant every edge: Edge {
+      is_covered(outline.sides, edge) == any done in cells[..at] { borders(rows, done, edge) }
+    }
+
+    spec before = outline.sides
+    for turn, facing in Facing.all {
+      invariant every edge: Edge {
+        is_covered(outline.sides, edge)
+          == (is_covered(before, edge)
+            or any done in Facing.all[..turn] { is_face(rows, cell, done, edge) })
+      }
+
+      match square_at(rows, cell.x + facing.dx, cell.y + facing.dy) {
+        :inside => {}
+        :outside => fail PlanError.unmarked_edge(cell, facing: facing.name)
+        :marked(kind) => outline.add(cell, facing, kind)
+      }
+    }
+  }
+
+  outline.sides
 }
 
 // Reads a plan in which # is a cell of the lot, and a letter beside it marks the edge between them.
@@ -194,6 +257,7 @@ pub fn parse(plan: Str) -> Lot {
   }
 
   claim if succeeds { are_cells_of(result.cells, plan) }
+  claim if succeeds { are_sides_of(result.sides, plan) }
 
   rows = read_squares(plan)
   cells = find_cells(rows)
