@@ -66,6 +66,7 @@ pub spec fn are_cells_of(cells: [Cell], plan: Str) -> Bool {
 
 // One cell's width of lot line, which runs east or else south from the grid point x, y.
 pub data Edge { kind: Kind, x: Coordinate, y: Coordinate, runs_east: Bool }
+  where if runs_east { x < 1_000_000 } else { y < 1_000_000 }
 
 // Whether the edge lies between a # and its kind's letter, in either order.
 pub spec fn is_marked(plan: Str, edge: Edge) -> Bool {

@@ -1,4 +1,7 @@
 // The zoning rules, and the greatest height that they allow on each cell.
+part guarantees
+
+import ./drawing { Edge, are_sides_of, covers, is_marked, is_straight }
 import ./lots { Cell, Coordinate, Kind, Lot, Side }
 
 // These ranges are far beyond any real zoning. They keep the arithmetic exact and in range.
