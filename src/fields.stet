@@ -1,4 +1,5 @@
 // An envelope's heights, to be looked up by place.
+import ./drawing { is_in_reading_order }
 import ./zoning { Centimeters, Column }
 
 // The bounds are the grid lines around the lot.
@@ -11,13 +12,32 @@ pub type Field {
 }
 
 pub fn Field.new(columns: [Column]) -> Field {
+  claim if is_in_reading_order(columns.map(column => column.cell)) {
+    every column in columns { result.at(column.cell.x, column.cell.y) == column.height }
+  }
+
+  claim every x: Int, y: Int {
+    (result.at(x, y) is not none)
+      == any column in columns { column.cell.x == x and column.cell.y == y }
+  }
+
+  // The bounds hold every cell, and each of them touches one.
+  claim every column in columns {
+    result.left <= column.cell.x < result.right and result.top <= column.cell.y < result.bottom
+  }
+
+  claim any column in columns { column.cell.x == result.left }
+  claim any column in columns { column.cell.y == result.top }
+  claim any column in columns { column.cell.x + 1 == result.right }
+  claim any column in columns { column.cell.y + 1 == result.bottom }
+
   first = columns.first() else panic("a lot has at least one cell")
   var field = Field {
     heights: Map(),
     left: first.cell.x,
     top: first.cell.y,
-    right: first.cell.x,
-    bottom: first.cell.y,
+    right: first.cell.x + 1,
+    bottom: first.cell.y + 1,
   }
 
   for column in columns {
@@ -35,11 +55,27 @@ pub fn Field.new(columns: [Column]) -> Field {
 // Returns none outside the lot.
 pub fn Field.at(self, x: Int, y: Int) -> Centimeters? { @heights.get((x, y)) }
 
+spec fn Field.entry(self, x: Int, y: Int) -> [u8] {
+  comma: [u8] = if x == @left { [] } else { [','] }
+  comma + if @at(x, y) is some(height) { signed_decimal(height) } else { [] }
+}
+
+spec fn Field.line(self, y: Int) -> [u8] {
+  range_list(@left, @right).flat_map(x => @entry(x, y)) + ['\n']
+}
+
 // A line for each row from north to south, with nothing in the places that are outside the lot.
 pub fn Field.csv(self) -> Text {
+  claim result.bytes == range_list(@top, @bottom).flat_map(y => @line(y))
+
   var text = ""
   for y in @top..@bottom {
+    invariant text.bytes == range_list(@top, y).flat_map(row => @line(row))
+
+    spec above = text.bytes
     for x in @left..@right {
+      invariant text.bytes == above + range_list(@left, x).flat_map(at => @entry(at, y))
+
       if x > @left { text.push(',') }
       if @at(x, y) is some(height) { text.add_int(height) }
     }
