@@ -43,12 +43,39 @@ pub fn stack(columns: [Column], cell_size: Spacing, story: Spacing) -> List<Floo
   })
 }
 
+spec fn digit(number: Int, place: Int) -> u8 { u8('0' + (number / place).floor_mod(10)) }
+
+spec fn is_square_meters(text: [u8], area: Int) -> Bool {
+  short = signed_decimal(area / 10_000) + ['.', digit(area, 1000), digit(area, 100)]
+  area < 0
+    or text == if area % 100 == 0 { short } else { short + [digit(area, 10), digit(area, 1)] }
+}
+
 // Writes square centimeters as square meters, exactly, with two decimals or the four that it needs.
 fn square_meters(area: i128) -> Text {
+  claim is_square_meters(result.bytes, area)
+
   "{area / 10_000}.{Int(area % 10_000).zero_pad(4).trim_suffix("00")}"
 }
 
-pub fn report(floors: [Floor]) -> Text {
+// The table's text: a heading, a row for each floor, and the total.
+fn table_rows(floors: [Floor]) -> List<List<Text>> {
+  claim result.size == floors.size + 2
+  claim every at, floor in floors {
+    spec row = result[at + 1]
+    row.size == 5
+      and row[0].bytes == signed_decimal(at + 1)
+      and row[1].bytes == signed_decimal(floor.level)
+      and row[2].bytes == signed_decimal(floor.ceiling)
+      and row[3].bytes == signed_decimal(floor.cells)
+      and is_square_meters(row[4].bytes, floor.area)
+  }
+
+  spec total = result[floors.size + 1]
+  claim total.size == 5 and total[0] == "total" and total[1] == "" and total[2] == ""
+  claim total[3].bytes == signed_decimal(floors.sum(floor => floor.cells))
+  claim is_square_meters(total[4].bytes, floors.sum(floor => floor.area))
+
   var rows: List<List<Text>> = [["floor", "from cm", "to cm", "cells", "area m²"]]
   var cells = 0, area: i128 = 0
   for at, floor in floors {
@@ -64,5 +91,9 @@ pub fn report(floors: [Floor]) -> Text {
   }
 
   rows.push(["total", "", "", "{cells}", square_meters(area)])
-  unicode.format_table(rows, [unicode.Align.right; 5])
+  rows
+}
+
+pub fn report(floors: [Floor]) -> Text {
+  unicode.format_table(table_rows(floors), [unicode.Align.right; 5])
 }
