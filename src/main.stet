@@ -47,6 +47,16 @@ Options is cli.Cli {
 }
 
 fn Options.zoning(self) -> Zoning {
+  claim result.cell_size == @cell_size and result.street_wall == @street_wall and result.cap == @cap
+  claim result.street.setback == @street_setback and result.street.slope == @street_slope
+  claim result.side.setback == @side_setback and result.side.slope == @side_slope
+  claim result.rear.setback == @rear_setback and result.rear.slope == @rear_slope
+
+  // A wide street is like any other, unless it's given a slope.
+  claim result.wide_street.setback == @street_setback
+  claim result.wide_street.slope
+    == if @wide_slope is none { result.street.slope } else { @wide_slope }
+
   Zoning {
     cell_size: @cell_size,
     street_wall: @street_wall,
@@ -81,6 +91,23 @@ fn save_picture(out: Path, plan: Path?, svg: Str) {
 }
 
 fn run(options: Options) {
+  // It prints the heights or the floors of the lot that it read, and nothing else.
+  claim if succeeds {
+    any lots.parse(_) returned lot {
+      spec columns = zoning.envelope(options.zoning(), lot)
+      io.printed()
+        == if options.heights {
+          Field(columns).csv().bytes
+        } else {
+          floors.report(floors.stack(columns, options.cell_size, options.floor_height)).bytes
+        }
+    }
+  }
+
+  // A plan that's refused gets no output of either kind.
+  claim before io.with_stdout(_) { lots.parse returned _ }
+  claim before io.save(_, _) { lots.parse returned _ }
+
   lot = read_lot(options.plan)
   columns = zoning.envelope(options.zoning(), lot)
   if options.out is some(out) {
