@@ -1,5 +1,6 @@
 // These tests run the real main on a simulated machine.
 import server/scenarios { CommandResult, check_all_or_nothing, read_file, run_command }
+import ./model { Case }
 
 const plan = """
   .RRRR
@@ -76,6 +77,61 @@ test "a wide street has the street's setback, and its slope unless it's given on
     expect run_command(command, input: through).stdout == "0,600,900,1200,900,600,0\n"
     expect run_command("{command} --wide-slope 5.6", input: through).stdout
       == "0,600,900,1200,1160,600,0\n"
+  })
+}
+
+fn model_csv(heights: Map<(Int, Int), Int>) -> Text {
+  width = 1 + (heights.keys().map(((x, _)) => x).max() else 0)
+  depth = 1 + (heights.keys().map(((_, y)) => y).max() else 0)
+  var grid = List.filled(depth, List.filled(width, Text()))
+  for (x, y), height in heights { grid[y][x] = "{height}" }
+  grid.map(row => row.join(",") + "\n").join("")
+}
+
+fn model_area(cells: Int, cell_size: Int) -> Text {
+  area = cells * cell_size * cell_size
+  (F64(area) / 10_000).to_fixed(if area % 100 == 0 { 2 } else { 4 })
+}
+
+// The table's lines, with one space between their words.
+fn model_table(case: Case, heights: [Int]) -> List<Text> {
+  var lines: List<Text> = ["floor from cm to cm cells area m²"], level = 0, total = 0
+  loop {
+    ceiling = level + case.floor_height
+    cells = heights.count(height => height >= ceiling)
+    if cells == 0 {
+      return lines + ["total {total} {model_area(total, case.cell_size)}"]
+    }
+
+    lines.push("{lines.size} {level} {ceiling} {cells} {model_area(cells, case.cell_size)}")
+    total += cells
+    level = ceiling
+  }
+}
+
+test "any lot under any options prints a plain model's heights and floors" (seed: u16)
+    with scenarios {
+  case = Case(seed)
+  heights = case.heights()
+  with_tool(() => {
+    expect run_command("{case.options()} --heights", input: case.plan())
+      == CommandResult { stdout: model_csv(heights) }
+    printed = run_command(case.options(), input: case.plan()).stdout
+    expect printed.lines().map(line => line.words().list().join(" "))
+      == model_table(case, heights.values())
+  })
+}
+
+test "a plan with an unmarked edge is refused, and the old picture is kept" with scenarios {
+  courtyard = " RRR\nI###I\nI#.#I\nI###I\n SSS"
+  with_tool(() => {
+    scenarios.write_file("a.svg", "old")
+    expect run_command("{rules} -o a.svg", input: courtyard) == CommandResult {
+      exit_code: 1,
+      stderr: "envelope: line 2, column 3: mark this cell's south edge as S or W (street), I (side) or R (rear)\n",
+    }
+
+    expect read_file("a.svg") == "old"
   })
 }
 

@@ -1,4 +1,5 @@
 import random
+import ./model
 
 const open = Rule { setback: 0, slope: none }
 
@@ -67,29 +68,6 @@ fn SmallRule.rule(self) -> Rule {
   Rule { setback: @setback, slope: @slope.map(slope => Slope.units(slope * 10)) }
 }
 
-// Works from the drawing alone: it takes each edge between a # and a letter by itself, tries both
-// of its ends against the cell's four corners, and returns the whole cells to the nearest.
-fn model_distance(rows: [List<u8>], x: Int, y: Int, letter: u8) -> Int? {
-  var squares = List<Int>()
-  for v in 1..rows.size - 1 {
-    for u in 1..rows[v].size - 1 {
-      if rows[v][u] != '#' { continue }
-      var ends = List<(Int, Int)>()
-      if rows[v - 1][u] == letter { ends.extend([(u, v), (u + 1, v)]) }
-      if rows[v + 1][u] == letter { ends.extend([(u, v + 1), (u + 1, v + 1)]) }
-      if rows[v][u - 1] == letter { ends.extend([(u, v), (u, v + 1)]) }
-      if rows[v][u + 1] == letter { ends.extend([(u + 1, v), (u + 1, v + 1)]) }
-      for (p, q) in ends {
-        for (a, b) in [(x, y), (x + 1, y), (x, y + 1), (x + 1, y + 1)] {
-          squares.push((p - a).pow(2) + (q - b).pow(2))
-        }
-      }
-    }
-  }
-
-  F64(try squares.min()).sqrt().floor().to_int()
-}
-
 // A block of 7 by 7 cells, with any letters around it and up to four cut into it.
 test "a lot of any shape gets the heights of a plain model" (
   rules: [SmallRule; 4],
@@ -117,7 +95,7 @@ test "a lot of any shape gets the heights of a plain model" (
       if square != '#' { continue }
       var limits: List<Int> = [cap]
       for at, rule in rules {
-        cells = model_distance(rows, x, y, letters[at]) else continue
+        cells = model.distance(rows, x, y, letters[at]) else continue
         if cells < rule.setback {
           limits.push(0)
         } else if rule.slope is some(slope) {

@@ -1,0 +1,163 @@
+// Generated commands, and a slow, plain model of their heights. It uses none of the program's code.
+import random
+
+const letters = "SWIR"
+
+// A drawn plan, with the options to run it under. Slopes are in thousandths.
+pub data Case {
+  rows: List<List<u8>>,
+  street_wall: Int,
+  cap: Int,
+  cell_size: Int,
+  floor_height: Int,
+  street_setback: Int,
+  side_setback: Int,
+  rear_setback: Int,
+  street_slope: Int,
+  wide_slope: Int?,
+  side_slope: Int?,
+  rear_slope: Int?,
+}
+
+// Overlaps a few rectangles, which makes ells and crosses, and leaves a few holes in them.
+fn draw_cells(edit rng: random.Rng) -> List<List<u8>> {
+  (width, depth) = (rng.between(8, 26), rng.between(8, 26))
+  var rows = List.filled(depth, List.filled(width, u8(' ')))
+  for _ in 0..rng.below(3) { rows[rng.below(depth)][rng.below(width)] = '.' }
+
+  for _ in 0..rng.between(1, 4) {
+    (left, top) = (rng.between(1, width / 2), rng.between(1, depth / 2))
+    (right, bottom) = (rng.between(width / 2, width - 2), rng.between(depth / 2, depth - 2))
+    for y in top..=bottom {
+      for x in left..=right {
+        if (x, y) == (left, top) or not rng.chance(0.003) { rows[y][x] = '#' }
+      }
+    }
+  }
+
+  rows
+}
+
+// Puts a letter beside each cell. Most follow the way that the edge faces, so that sides are long.
+fn mark_edges(edit rows: List<List<u8>>, edit rng: random.Rng) {
+  for (dx, dy) in [(0, -1), (1, 0), (0, 1), (-1, 0)] {
+    usual = rng.below(letters.size)
+    for y in 1..rows.size - 1 {
+      for x in 1..rows[y].size - 1 {
+        if rows[y][x] != '#' or rows[y + dy][x + dx] is not ' ' | '.' { continue }
+        rows[y + dy][x + dx] =
+          letters[if rng.chance(0.1) { rng.below(letters.size) } else { usual }]
+      }
+    }
+  }
+}
+
+fn some_slope(edit rng: random.Rng) -> Int? {
+  if rng.chance(0.7) { rng.below(2500) } else { none }
+}
+
+pub fn Case.new(seed: u16) -> Case {
+  var rng = random.new(seed), rows = draw_cells(edit rng)
+  mark_edges(edit rows, edit rng)
+  Case {
+    rows,
+    street_wall: rng.below(700),
+    cap: rng.between(500, 2500),
+    cell_size: rng.between(1, 300),
+    floor_height: rng.between(100, 400),
+    street_setback: rng.below(5) / 2,
+    side_setback: rng.below(5) / 2,
+    rear_setback: rng.below(5) / 2,
+    street_slope: rng.below(2500),
+    wide_slope: some_slope(edit rng),
+    side_slope: some_slope(edit rng),
+    rear_slope: some_slope(edit rng),
+  }
+}
+
+pub fn Case.plan(self) -> Text { @rows.map(row => "{row.utf8_lossy().trim_end()}\n").join("") }
+
+fn slope_option(name: Str, slope: Int?) -> Text {
+  thousandths = slope else return ""
+  " --{name}-slope {thousandths / 1000}.{(thousandths % 1000).zero_pad(3)}"
+}
+
+pub fn Case.options(self) -> Text {
+  "--street-wall {@street_wall} --cap {@cap} --cell-size {@cell_size}"
+    + " --floor-height {@floor_height} --street-setback {@street_setback}"
+    + " --side-setback {@side_setback} --rear-setback {@rear_setback}"
+    + slope_option("street", @street_slope)
+    + slope_option("wide", @wide_slope)
+    + slope_option("side", @side_slope)
+    + slope_option("rear", @rear_slope)
+}
+
+// Works from the drawing alone: it takes each edge between a # and a letter by itself, tries both
+// of its ends against the cell's four corners, and returns the whole cells to the nearest.
+pub fn distance(rows: [List<u8>], x: Int, y: Int, letter: u8) -> Int? {
+  var squares = List<Int>()
+  for v in 1..rows.size - 1 {
+    for u in 1..rows[v].size - 1 {
+      if rows[v][u] != '#' { continue }
+      var ends = List<(Int, Int)>()
+      if rows[v - 1][u] == letter { ends.extend([(u, v), (u + 1, v)]) }
+      if rows[v + 1][u] == letter { ends.extend([(u, v + 1), (u + 1, v + 1)]) }
+      if rows[v][u - 1] == letter { ends.extend([(u, v), (u, v + 1)]) }
+      if rows[v][u + 1] == letter { ends.extend([(u + 1, v), (u + 1, v + 1)]) }
+      for (p, q) in ends {
+        for (a, b) in [(x, y), (x + 1, y), (x, y + 1), (x + 1, y + 1)] {
+          squares.push((p - a).pow(2) + (q - b).pow(2))
+        }
+      }
+    }
+  }
+
+  F64(try squares.min()).sqrt().floor().to_int()
+}
+
+fn Case.height(self, x: Int, y: Int) -> Int {
+  rules: [(Int, Int?); 4] = [
+    (@street_setback, @street_slope),
+    (@street_setback, @wide_slope else @street_slope),
+    (@side_setback, @side_slope),
+    (@rear_setback, @rear_slope),
+  ]
+
+  var limits: List<Int> = [@cap]
+  for at, (setback, slope) in rules {
+    cells = distance(@rows, x, y, letters[at]) else continue
+    if cells < setback {
+      limits.push(0)
+    } else if slope is some(rise) {
+      limits.push(@street_wall + (cells - setback) * @cell_size * rise / 1000)
+    }
+  }
+
+  limits.sorted()[0]
+}
+
+// The plan's first column and first line that have a cell.
+pub fn Case.corner(self) -> (Int, Int) {
+  left = @rows.filter_map(row => row.find('#')).min() else panic("a case has a cell")
+  top = @rows.find_where(row => row.has('#')) else panic("a case has a cell")
+  (left, top)
+}
+
+// Each cell's height, by its place from that corner.
+pub fn Case.heights(self) -> Map<(Int, Int), Int> {
+  (left, top) = @corner()
+  var heights = Map<(Int, Int), Int>()
+  for y, row in @rows {
+    for x, square in row {
+      if square == '#' { heights[(x - left, y - top)] = @height(x, y) }
+    }
+  }
+
+  heights
+}
+
+// Flat or empty envelopes would let the tests that use these cases pass without trying much.
+test "most cases have a roof with several heights" {
+  cases = List.filled_by(40, seed => Case(u16(seed)))
+  expect cases.count(case => Set.of(case.heights().values()).size >= 4) > 20
+}
