@@ -1,6 +1,8 @@
 // These tests run the real main on a simulated machine.
 import server/scenarios { CommandResult, check_all_or_nothing, read_file, run_command }
+import ./light_model { Scene }
 import ./model { Case }
+import ./saved_map { SavedMap }
 
 const plan = """
   .RRRR
@@ -142,6 +144,65 @@ test "it saves a picture for the chosen sun, and still prints the floors" with s
     svg = read_file("a.svg") else ""
     expect svg.starts_with("<svg ") and svg.contains("Sun at 200.5°, 30° up")
     expect svg.contains(">13 m<")
+  })
+}
+
+type Bearing = Int where 0 <= it <= 360
+type Elevation = Int where 0 <= it <= 90
+
+fn save_map(options: Str, input: Str, azimuth: Int, altitude: Int) -> SavedMap {
+  sun = "--sun-azimuth {azimuth} --sun-altitude {altitude}"
+  expect run_command("{options} {sun} -o map.svg", input).exit_code == 0
+  SavedMap(read_file("map.svg") else panic("the picture wasn't saved"))
+}
+
+test "each cell of the saved picture has the color of a plain model" (
+  seed: u16,
+  azimuth: Bearing,
+  altitude: Elevation,
+) with scenarios {
+  case = Case(seed)
+  heights = case.heights()
+  with_tool(() => {
+    map = save_map(case.options(), case.plan(), azimuth, altitude)
+    scene = Scene { heights, cell_size: case.cell_size, azimuth, altitude, ramp: map.ramp() }
+    fills = map.fills()
+    expect Set.of(fills.keys()) == Set.of(heights.keys())
+    for (x, y), fill in fills {
+      if heights[(x, y)] == 0 {
+        expect fill == map.key("Kept clear")
+      } else {
+        // Rounding moves a channel by up to a half, and the program's F32s by far less.
+        for channel, exact in scene.roof(x, y) { expect (F64(fill[channel]) - exact).abs() < 0.51 }
+      }
+    }
+  })
+}
+
+// With a street all around, its roof is a pyramid.
+const island = " SSSSSSSSS\n" + "S#########S\n".repeat(9) + " SSSSSSSSS"
+
+test "in the saved picture, the face toward the sun is the brightest" with scenarios {
+  faces = [(4, 2), (6, 4), (4, 6), (2, 4)]  // north, east, south and west
+  quarter = each(0..4)
+  with_tool(() => {
+    fills =
+      save_map("--street-wall 600 --street-slope 1 --cap 5000", island, quarter * 90, 30).fills()
+    lit = faces.map(face => fills[face].sum())
+    expect lit[quarter] > lit[(quarter + 1) % 4] > lit[(quarter + 2) % 4]
+    expect lit[(quarter + 1) % 4] == lit[(quarter + 3) % 4]
+  })
+}
+
+test "at any cell size, a saved slope is brightest when the sun shines straight at it"
+    with scenarios {
+  // The west face rises at 60 degrees, so it faces a western sun that's 30 degrees up.
+  options = "--street-wall 600 --street-slope 1.732 --cap 9000 --cell-size {each(25, 100, 700)}"
+  with_tool(() => {
+    lit = [15, 30, 45].map(
+      altitude => save_map(options, island, 270, altitude).fills()[(2, 4)].sum()
+    )
+    expect lit[0] < lit[1] and lit[1] > lit[2]
   })
 }
 
