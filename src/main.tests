@@ -1,6 +1,6 @@
 // These tests run the real main on a simulated machine.
 import server/scenarios { CommandResult, check_all_or_nothing, read_file, run_command }
-import ./light_model { Scene }
+import ./light_model { Scene, toward_sun }
 import ./model { Case }
 import ./saved_map { SavedMap }
 
@@ -203,6 +203,73 @@ test "at any cell size, a saved slope is brightest when the sun shines straight 
       altitude => save_map(options, island, 270, altitude).fills()[(2, 4)].sum()
     )
     expect lit[0] < lit[1] and lit[1] > lit[2]
+  })
+}
+
+test "the saved shadows and the compass agree on where the sun is" (
+  seed: u16,
+  azimuth: Bearing,
+  altitude: Elevation,
+) with scenarios {
+  case = Case(seed)
+  built = case.heights().filter((_, height) => height > 0)
+  (sun_x, sun_y) = toward_sun(azimuth)
+  with_tool(() => {
+    map = save_map(case.options(), case.plan(), azimuth, altitude)
+    (east, south) = map.sun()
+    expect (east - 34 * sun_x).abs() < 0.06 and (south - 34 * sun_y).abs() < 0.06
+
+    shadows = map.shadows()
+    expect Set.of(shadows.keys()) == Set.of(built.keys())
+    for cell, (reach_x, reach_y) in shadows {
+      // One that would be twice as long as the map is wide is cut off there.
+      cells_high = F64(built[cell]) / F64(case.cell_size)
+      length = min(cells_high / F64(altitude).to_radians().tan(), 2 * map.view().size)
+      expect (reach_x + length * sun_x).abs() < 0.01 and (reach_y + length * sun_y).abs() < 0.01
+    }
+  })
+}
+
+test "the saved map shows the whole lot to scale, with each edge in its legend's color" (
+  seed: u16,
+  azimuth: Bearing,
+  altitude: Elevation,
+) with scenarios {
+  case = Case(seed)
+  (left, top) = case.corner()
+  with_tool(() => {
+    map = save_map(case.options(), case.plan(), azimuth, altitude)
+    view = map.view()
+    (pixels, meters) = map.scale_bar()
+    expect (pixels - meters * 100 / F64(case.cell_size) * 720 / view.size).abs() < 0.06
+
+    var edges = Map<(Int, Int, Bool), saved_map.Color>()
+    for (x, y), _ in case.heights() {
+      expect view.left < F64(x) and F64(x + 1) < view.left + view.size
+      expect view.top < F64(y) and F64(y + 1) < view.top + view.size
+      for (dx, dy) in [(0, -1), (1, 0), (0, 1), (-1, 0)] {
+        label = match case.rows[top + y + dy][left + x + dx] {
+          'S' => "Street"
+          'W' => "Wide street"
+          'I' => "Side"
+          'R' => "Rear"
+          else => continue
+        }
+
+        edges[(x + max(dx, 0), y + max(dy, 0), dx == 0)] =
+          map.key(label) else panic("the legend has no {label}")
+      }
+    }
+
+    expect map.lot_lines() == edges
+  })
+}
+
+test "the sun is in the northwest and 45 degrees up, unless it's moved" with scenarios {
+  with_tool(() => {
+    _ = save_map(rules, plan, 315, 45)
+    expect run_command("lot {rules} -o default.svg").exit_code == 0
+    expect read_file("default.svg") == read_file("map.svg")
   })
 }
 

@@ -47,6 +47,10 @@ test "a block's shadow runs from its sunny corner, away from the sun" {
     .contains(`"M1 0h2l1.41 1.41v1h-2l-1.41 -1.41z"`)
   expect drawn([0, 200, 200], Sun { azimuth: 135, altitude: 45 })
     .contains(`"M3 1h-2l-1.41 -1.41v-1h2l1.41 1.41z"`)
+  expect drawn([0, 200, 200], Sun { azimuth: 45, altitude: 45 })
+    .contains(`"M3 0h-2l-1.41 1.41v1h2l1.41 -1.41z"`)
+  expect drawn([0, 200, 200], Sun { azimuth: 225, altitude: 45 })
+    .contains(`"M1 1h2l1.41 -1.41v-1h-2l-1.41 1.41z"`)
 }
 
 test "walls go around the building, and not between its cells" {

@@ -54,3 +54,69 @@ pub fn SavedMap.key(self, label: Str) -> Color? {
 pub fn SavedMap.ramp(self) -> List<Color> {
   tags(@svg, "stop").map(tag => color(attribute(tag, "stop-color")))
 }
+
+fn number(text: Str) -> F64 { text.to_float() else panic("{text} isn't a number") }
+
+const separators = ascii_set(" hvlz")
+
+// The numbers in each piece of a path, where a piece begins with M.
+fn pieces(tag: Str) -> List<List<F64>> {
+  path = attribute(tag, "d")
+  path.split('M')
+    .filter(piece => not piece.is_empty())
+    .map(
+      piece => piece.split_in(separators)
+        .filter(word => not word.is_empty())
+        .map(word => number(word))
+    )
+}
+
+// The square of ground that's shown.
+pub data View { left: F64, top: F64, size: F64 }
+
+pub fn SavedMap.view(self) -> View {
+  numbers = attribute(@drawing(), "viewBox").words().map(word => number(word))
+  View { left: numbers[0], top: numbers[1], size: numbers[2] }
+}
+
+// How far east and south each cell's shadow reaches.
+pub fn SavedMap.shadows(self) -> Map<(Int, Int), (F64, F64)> {
+  paths = tags(@drawing(), "path")
+  var shadows = Map<(Int, Int), (F64, F64)>()
+  for piece in pieces(paths[0]) {
+    [x, y, width, east, south, depth, ..] = piece else panic("a shadow has six sides")
+    (left, top) = (whole("{min(x, x + width)}"), whole("{min(y, y + depth)}"))
+    for at in 0..whole("{width.abs()}") { shadows[(left + at, top)] = (east, south) }
+  }
+
+  shadows
+}
+
+// The color of each cell's width of lot line, by its first point and whether it runs east.
+pub fn SavedMap.lot_lines(self) -> Map<(Int, Int, Bool), Color> {
+  paths = tags(@drawing(), "path")
+  var lines = Map<(Int, Int, Bool), Color>()
+  for tag in paths[2..] {
+    [x, y, east, south] =
+      pieces(tag)[0].map(length => whole("{length}")) else panic("a side is straight")
+    for at in 0..east { lines[(x + at, y, true)] = color(attribute(tag, "stroke")) }
+    for at in 0..south { lines[(x, y + at, false)] = color(attribute(tag, "stroke")) }
+  }
+
+  lines
+}
+
+// How far east and south of the compass's center the sun is drawn, in pixels.
+pub fn SavedMap.sun(self) -> (F64, F64) {
+  circles = tags(@svg, "circle")
+  (number(attribute(circles[1], "cx")), number(attribute(circles[1], "cy")))
+}
+
+// The scale bar's length in pixels, and the meters that it's labeled with.
+pub fn SavedMap.scale_bar(self) -> (F64, F64) {
+  (bars, labels) = (tags(@svg, "rect"), tags(@svg, "text"))
+  (
+    number(attribute(bars[bars.size - 1], "width")),
+    number(between(labels[labels.size - 1], ">", " m")),
+  )
+}
