@@ -1,0 +1,29 @@
+#!/bin/sh
+# Runs the example in README.md with the built program, $PROGRAM, and compares what it prints.
+set -eu
+
+project=$(dirname "$0")/..
+
+# Prints the first indented block after the line that begins with $1.
+block_after() {
+  awk -v start="$1" '
+    index($0, start) == 1 { found = 1 }
+    found && /^    / { print substr($0, 5); inside = 1; next }
+    inside { exit }
+  ' "$project/README.md"
+}
+
+mkdir tmp
+ln -s "$PROGRAM" tmp/main
+ln -s "$project/examples" examples
+
+block_after "Shows the largest building" | grep -v '^stet build$' > commands
+block_after "It prints:" > expected
+test -s expected
+sh -e commands > printed
+diff expected printed
+test "$(tail -n 1 tmp/corner.svg)" = "</svg>"
+
+# The small plan has two rows of four cells, and its streets are to the south and the east.
+block_after "## The plan" | tmp/main --street-wall 600 --street-slope 1 --cap 900 --heights > printed
+printf '700,700,700,600\n600,600,600,600\n' | diff - printed
