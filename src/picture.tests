@@ -58,6 +58,31 @@ test "walls go around the building, and not between its cells" {
   expect walls(Field(columns), columns) == "M1 0h1M1 1h1M1 0v1M2 0h1M3 0v1M2 1h1"
 }
 
+test "the map has room for a short shadow, wherever it falls" {
+  // The lot is 10 by 10 cells, and the shadow is 5 long.
+  field = Field([0, 9].map(at => Column { cell: Cell { x: at, y: at }, height: 500 }))
+  sun = Sun { azimuth: F32(45 * each(0..8)), altitude: 45 }
+  relief = Relief { sun, cell_size: 100, tallest: 500 }
+  frame = frame_around(field, relief)
+  tip = vec2(each(0.0, 10.0), each(0.0, 10.0)) - sun.bearing() * 5 - frame.corner
+  expect 0 < tip.x < frame.size and 0 < tip.y < frame.size
+}
+
+test "the key's heights rise with its colors, from the bottom to the top" {
+  key = height_key(1200).into_text()
+  expect key.contains(`x1="0" y1="1" x2="0" y2="0"`)
+  expect key.contains("<stop offset='0%' stop-color='{css(ramp[0])}'/>")
+  expect key.contains("<stop offset='100%' stop-color='{css(ramp[4])}'/>")
+  expect key.contains(`<rect y="30" width="22" height="180" fill="url(#ramp)"/>`)
+  for (y, height) in [(215, 0), (170, 3), (125, 6), (80, 9), (35, 12)] {
+    expect key.contains("y='{y}'>{height} m<")
+  }
+}
+
+test "each kind of side has a color of its own" {
+  expect Set.of(Kind.all.map(kind => Text(side_style(kind).1))).size == Kind.all.size
+}
+
 test "the scale bar is true to the map" {
   // 720 pixels show 60 cells of half a meter, so 5 m is 120 pixels.
   expect scale_bar(Frame { corner: vec2(0, 0), size: 60 }, 50).text()
