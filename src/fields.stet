@@ -55,6 +55,7 @@ pub fn Field.new(columns: [Column]) -> Field {
 // Returns none outside the lot.
 pub fn Field.at(self, x: Int, y: Int) -> Centimeters? { @heights.get((x, y)) }
 
+// One place in the CSV, with the comma that comes before it.
 spec fn Field.entry(self, x: Int, y: Int) -> [u8] {
   comma: [u8] = if x == @left { [] } else { [','] }
   comma + if @at(x, y) is some(height) { signed_decimal(height) } else { [] }
@@ -70,8 +71,6 @@ pub fn Field.csv(self) -> Text {
 
   var text = ""
   for y in @top..@bottom {
-    invariant text.bytes == range_list(@top, y).flat_map(row => @line(row))
-
     spec above = text.bytes
     for x in @left..@right {
       invariant text.bytes == above + range_list(@left, x).flat_map(at => @entry(at, y))

@@ -45,6 +45,7 @@ pub fn stack(columns: [Column], cell_size: Spacing, story: Spacing) -> List<Floo
 
 spec fn digit(number: Int, place: Int) -> u8 { u8('0' + (number / place).floor_mod(10)) }
 
+// Whether the text is exactly that many square centimeters. No floor's area is negative.
 spec fn is_square_meters(text: [u8], area: Int) -> Bool {
   short = signed_decimal(area / 10_000) + ['.', digit(area, 1000), digit(area, 100)]
   area < 0

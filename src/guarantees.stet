@@ -119,7 +119,6 @@ pub proof fn no_part_breaks_a_limit(
       slope.units * (cells * zoning.cell_size),
       parts,
     )
-    mul_monotonic(cells * parts, tape - rule.setback * parts, slope.units * zoning.cell_size)
   }
 }
 
@@ -133,6 +132,8 @@ proof fn no_points_are_nearer(cell: Cell, side: Side, parts: Int, a: Point, b: P
   prove across <= (a.x - b.x).abs() and down <= (a.y - b.y).abs()
   squares_keep_order(across, a.x - b.x)
   squares_keep_order(down, a.y - b.y)
+
+  // `distance` rounds down, so it's never more than the diagonal of the two gaps.
   prove whole * whole <= across * across + down * down
   squares_keep_order(whole, tape)
 }

@@ -100,8 +100,6 @@ fn read_squares(plan: Str) -> List<List<Square>> {
 
     var row = List<Square>()
     for x, mark in line.char_list() {
-      invariant is_row_of(row, line.char_list()[..x])
-
       if x >= max_plan_size or y >= max_plan_size { fail PlanError.too_large }
       row.push(read_square(mark) else fail PlanError.unknown_mark(Cell { x, y }))
     }
