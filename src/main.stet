@@ -107,6 +107,8 @@ fn run(options: Options) {
   // A plan that's refused gets no output of either kind.
   claim before io.with_stdout(_) { lots.parse returned _ }
   claim before io.save(_, _) { lots.parse returned _ }
+  claim never uses Stdout except [io.with_stdout]
+  claim never uses files except [files.read, io.save]
 
   lot = read_lot(options.plan)
   columns = zoning.envelope(options.zoning(), lot)
