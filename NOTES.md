@@ -29,6 +29,7 @@
 - A letter marks every edge of the lot that it touches, so at an inside corner it marks two. One that
   touches none is ignored.
 - A lot needn't have a street.
+- A plan may begin with a byte-order mark, and its lines may end in CR LF. A tab is refused.
 - So that the arithmetic stays exact, lengths go up to 1,000,000 cm, setbacks to 1,000,000 cells,
   slopes to 1,000, and a plan to 1,000,000 lines and columns.
 - Areas are exact, so they have four decimals when two aren't enough.

@@ -44,14 +44,37 @@ It exits with 1 for a mistake in the plan, 2 for a wrong option or a plan that c
 if the output can't be written.
 
 ## What's proved, and what's tested
-Proved, for any list of cells and sides, and any zoning:
-- Each cell's height meets the cap, every setback and every plane, and one more centimeter wouldn't.
+Proved, for any plan's text and any zoning:
+- A plan is accepted exactly when it has a cell, uses only the marks above, keeps them within a
+  million lines and columns, and has no unmarked edge. A refusal's place has that mistake.
+- The lot's cells are the plan's `#`s, once each. Its sides cover exactly the edges between a `#` and
+  a letter, each as that letter's kind.
+- Each cell's height meets the cap, and the setback and plane of every marked edge, and one more
+  centimeter wouldn't.
 - A cell that's fewer whole cells from a side than its setback has height zero. Every other cell
   reaches at least the street wall, or the cap if that's lower.
-- That distance is the shortest straight line from the cell to the side, rounded down.
+- That distance is the shortest straight line from the cell to the side, rounded down. So no point
+  of a built cell is in a setback or above a plane, from whichever point of a side you measure.
 - A floor's area is that of exactly the cells that reach its ceiling, and never grows from one floor
   to a higher one. Every floor that fits is listed.
+- Each floor's row of the table has that floor's numbers, the total is their sum, and areas are
+  written exactly.
+- The CSV has each cell's height in its own row and column, and nothing outside the lot.
+- Once the options are read, each setback and slope reaches its own kind of side. A run that
+  succeeds prints that table or that CSV for the plan that it parsed, and a refused plan gets
+  neither a table, a CSV nor a picture.
 
-Only tested: finding the cells and sides in a plan (against a plain model, on generated lots),
-refusing an unmarked edge, passing the options to the rules, the printed table with its total, the
-CSV, the hillshading and the picture. The ranges of numbers are checked as they're read.
+The proofs begin at the plan's text and the options' values, and end at the table's entries and the
+CSV's bytes. They're about runs that finish, so they don't rule out a crash or a long wait.
+
+Only tested:
+- Reading the file and the command line, and the table's heading and layout. The whole command is
+  compared with a plain model, on generated lots and options.
+- All of the picture. The tests read the saved SVG back, for generated lots, suns and cell sizes.
+  They compare each cell's color with a plain model's, and check the shadows, the compass, the lot
+  lines and the scale bar. The outer walls and the height key are checked by examples. No test
+  renders the picture.
+- The messages' words, the exit codes, and that the picture is saved whole and never over the plan.
+- The examples on this page, which test/readme.sh runs.
+
+The ranges of numbers are checked at run time, as they're read.
