@@ -281,6 +281,14 @@ test "the picture never replaces the plan" with scenarios {
   })
 }
 
+test "the picture doesn't replace a plan that came on standard input" with scenarios {
+  with_tool(() => {
+    expect run_command("{rules} -o lot", input: plan)
+      == CommandResult { exit_code: 2, stderr: "envelope: the picture would replace the plan\n" }
+    expect read_file("lot") == plan
+  })
+}
+
 test "a picture that can't be saved exits with 3" with scenarios {
   with_tool(() => {
     expect run_command("lot {rules} -o nowhere/a.svg").exit_code == 3
