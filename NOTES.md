@@ -36,4 +36,5 @@
 - The map's colors run from the ground to that envelope's tallest cell, so they differ between maps.
 - The shadow is drawn on level ground only, and not on the building's own roofs. A long one runs off
   the map.
-- The picture is saved only with `-o`. It replaces a file of that name, unless that's the named plan.
+- The picture is saved only with `-o`. It replaces a file of that name, unless that's the plan or an
+  exact copy of it. A plan that another program changes on its way in can't be traced to its file.

@@ -70,17 +70,31 @@ fn Options.zoning(self) -> Zoning {
 
 type Failure { exit_code: u8, message: Text }
 
-fn read_lot(file: cli.File?) -> lots.Lot {
+// The path is none for standard input.
+data Plan { path: Path?, bytes: List<u8> }
+
+fn read_plan(file: cli.File?) -> Plan {
   bytes = io.reader_or_stdin(file?.path()).read_all() catch e {
     fail Failure { exit_code: 2, message: "{e}" }
   }
 
-  lots.parse(bytes.utf8_lossy()) catch e { fail Failure { exit_code: 1, message: e.message() } }
+  Plan { path: file?.path(), bytes }
 }
 
-fn save_picture(out: Path, plan: Path?, svg: Str) {
+fn Plan.lot(self) -> lots.Lot {
+  lots.parse(@bytes.utf8_lossy()) catch e { fail Failure { exit_code: 1, message: e.message() } }
+}
+
+// A pipe doesn't say which file it came from, so a file is also known by what it holds.
+fn Plan.is_in(self, file: Path) -> Bool {
+  if @path is some(path) and io.is_same_file(path, file) { return true }
+  stat = io.stat(file) else return false
+  stat.kind is :file and stat.size == @bytes.size and io.read(file) == @bytes
+}
+
+fn save_picture(out: Path, plan: Plan, svg: Str) {
   {
-    if plan is some(path) and io.is_same_file(path, out) {
+    if plan.is_in(out) {
       fail Failure { exit_code: 2, message: "the picture would replace the plan" }
     }
 
@@ -110,13 +124,14 @@ fn run(options: Options) {
   claim never uses Stdout except [io.with_stdout]
   claim never uses files except [files.read, io.save]
 
-  lot = read_lot(options.plan)
+  plan = read_plan(options.plan)
+  lot = plan.lot()
   columns = zoning.envelope(options.zoning(), lot)
   if options.out is some(out) {
     sun = Sun { azimuth: options.sun_azimuth, altitude: options.sun_altitude }
     lighting = Relief { sun, cell_size: options.cell_size, tallest: floors.tallest(columns) }
     svg = picture.draw(Field(columns), columns, lot.sides, lighting)
-    save_picture(out.path(), options.plan?.path(), svg)
+    save_picture(out.path(), plan, svg)
   }
 
   report = if options.heights {
