@@ -29,5 +29,16 @@ builds_everywhere() {
   test "$(awk 'NR == 2 { print $4 }' out)" -eq "$(tr -cd '#' < lot | wc -c)"
 }
 
-draw 707 'abs(x) + abs(y) <= r'
-builds_everywhere --cap 2400
+# Whether the cap, the planes or the setbacks decide most of the heights.
+try_shape() {
+  draw "$1" "$2"
+  builds_everywhere --cap 2400
+  builds_everywhere --cap 30000 --side-slope 2 --rear-slope 0.5
+  run --cap 2400 --street-setback 100 --side-setback 50 --rear-setback 200
+}
+
+try_shape 300 '(x + y) % 2 == 0'                       # a chessboard, which is nearly all sides
+try_shape 707 'abs(x) + abs(y) <= r'                   # a square that's turned by 45 degrees
+try_shape 564 'x * x + y * y <= r * r'                 # a circle
+try_shape 500 'y % 4 != 0'                             # long stripes
+try_shape 500 'x % 10 != 0 || y % 10 != 0'             # ten thousand light wells
