@@ -21,7 +21,8 @@ pub table Kind | mark: Char {
   rear         | 'R'
 }
 
-// A straight stretch of the lot line, in grid lines. Either its width or its height is zero.
+// A straight stretch of the lot line, in grid lines. Either its width or its height is zero, unless
+// it's the box around several sides.
 pub data Side {
   kind: Kind,
   left: Coordinate,

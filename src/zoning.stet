@@ -1,5 +1,5 @@
 // The zoning rules, and the greatest height that they allow on each cell.
-part guarantees
+part clusters, guarantees
 
 import ./drawing { Edge, are_sides_of, covers, is_marked, is_straight }
 import ./lots { Cell, Coordinate, Kind, Lot, Side }
@@ -54,15 +54,19 @@ fn gap(at: Coordinate, low: Coordinate, high: Coordinate) -> Coordinate {
   if at < low { low - at - 1 } else if at > high { at - high } else { 0 }
 }
 
+fn squared_distance(cell: Cell, side: Side) -> Int {
+  across = gap(cell.x, side.left, side.right)
+  down = gap(cell.y, side.top, side.bottom)
+  across * across + down * down
+}
+
 // The shortest straight line between the cell and the side, in whole cells, rounded down.
 fn distance(cell: Cell, side: Side) -> Distance {
   spec dx = gap(cell.x, side.left, side.right)
   spec dy = gap(cell.y, side.top, side.bottom)
   claim result * result <= dx * dx + dy * dy < (result + 1) * (result + 1)
 
-  across = gap(cell.x, side.left, side.right)
-  down = gap(cell.y, side.top, side.bottom)
-  (across * across + down * down).isqrt()
+  squared_distance(cell, side).isqrt()
 }
 
 spec fn is_in_setback(zoning: Zoning, side: Side, cell: Cell) -> Bool {
@@ -100,14 +104,22 @@ fn Zoning.limit(self, side: Side, cell: Cell) -> Int? {
   @street_wall + slope.units * (cells_behind_wall * @cell_size) / 1000
 }
 
-fn Zoning.height(self, sides: [Side], cell: Cell) -> Centimeters {
-  claim is_allowed(self, sides, cell, result) and not is_allowed(self, sides, cell, result + 1)
-
-  var lowest = @cap
-  for side in sides {
-    if @limit(side, cell) is some(limit) and limit < lowest { lowest = limit }
+fn Zoning.height(self, clusters: [Cluster], cell: Cell) -> Centimeters {
+  claim result <= @cap
+  claim every cluster in clusters {
+    every side: Side {
+      if cluster.has(side) { side_allows(self, side, cell, result) }
+    }
   }
 
+  claim result == @cap or any cluster in clusters {
+    any side: Side {
+      cluster.has(side) and not side_allows(self, side, cell, result + 1)
+    }
+  }
+
+  var lowest = @cap
+  for cluster in clusters { lowest = @lower(lowest, cluster, cell) }
   lowest
 }
 
@@ -133,5 +145,6 @@ pub fn envelope(zoning: Zoning, lot: Lot) -> List<Column> {
       or any side in lot.sides { is_in_setback(zoning, side, column.cell) }
   }
 
-  lot.cells.map(cell => Column { cell, height: zoning.height(lot.sides, cell) })
+  clusters = gather(lot.sides)
+  lot.cells.map(cell => Column { cell, height: zoning.height(clusters, cell) })
 }

@@ -56,7 +56,7 @@ test "the largest numbers don't overflow" {
     bottom: 1_000_000,
   }
 
-  expect zoning.height([side], Cell { x: 0, y: 0 }) == 1_000_000
+  expect zoning.height(gather([side]), Cell { x: 0, y: 0 }) == 1_000_000
 }
 
 type Small = Int where 0 <= it <= 3

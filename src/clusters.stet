@@ -1,0 +1,112 @@
+// A slanted lot line is a staircase of short sides, which are too many to try against every cell.
+// So nearby sides are gathered in boxes, and a box that's too far away to matter is passed over.
+part of zoning
+
+// Sides of one kind. `box` is the rectangle around them, and a lone side is its own.
+type Cluster { box: Side, halves: List<Cluster> }
+  claim @halves.size is 0 | 2
+  claim every half in @halves { is_inside(half.box, @box) }
+
+spec fn is_inside(inner: Side, outer: Side) -> Bool {
+  inner.kind == outer.kind
+    and outer.left <= inner.left
+    and outer.top <= inner.top
+    and inner.right <= outer.right
+    and inner.bottom <= outer.bottom
+}
+
+spec fn Cluster.has(self, side: Side) -> Bool {
+  claim if result { is_inside(side, @box) }
+
+  if @halves.is_empty() { side == @box } else { @halves[0].has(side) or @halves[1].has(side) }
+}
+
+fn spread(sides: [Side], place: fn(Side) -> Int) -> Int {
+  places = sides.map(side => place(side))
+  (some(low), some(high)) = (places.min(), places.max()) else panic("a cluster has a side")
+  high - low
+}
+
+// Splits the sides in half, across the way that their middles are most spread out.
+fn Cluster.new(take sides: List<Side>) -> Cluster {
+  require not sides.is_empty()
+  proved require every side in sides { side.kind == sides[0].kind }
+  claim result.box.kind == (old sides)[0].kind
+  claim every side: Side { result.has(side) == (old sides).has(side) }
+
+  if sides.size == 1 { return Cluster { box: sides[0], halves: [] } }
+  is_wide =
+    spread(sides, side => side.left + side.right) > spread(sides, side => side.top + side.bottom)
+  sides.sort_by_int(side => if is_wide { side.left + side.right } else { side.top + side.bottom })
+  first = Cluster(copy sides[..sides.size / 2])
+  second = Cluster(copy sides[sides.size / 2..])
+  box = Side {
+    kind: first.box.kind,
+    left: min(first.box.left, second.box.left),
+    top: min(first.box.top, second.box.top),
+    right: max(first.box.right, second.box.right),
+    bottom: max(first.box.bottom, second.box.bottom),
+  }
+
+  Cluster { box, halves: [first, second] }
+}
+
+// A cluster for each kind of side that the lot has.
+fn gather(sides: [Side]) -> List<Cluster> {
+  claim every side: Side {
+    sides.has(side) == any cluster in result { cluster.has(side) }
+  }
+
+  var clusters = List<Cluster>()
+  for kind in Kind.all {
+    alike = sides.filter(side => side.kind == kind)
+    if not alike.is_empty() { clusters.push(Cluster(alike)) }
+  }
+
+  clusters
+}
+
+// Lowers a height just enough to meet the limits of the cluster's sides.
+fn Zoning.lower(self, height: Centimeters, cluster: Cluster, cell: Cell) -> Centimeters {
+  claim result <= height
+  claim every side: Side {
+    if cluster.has(side) { side_allows(self, side, cell, result) }
+  }
+
+  claim result == height or any side: Side {
+    cluster.has(side) and not side_allows(self, side, cell, result + 1)
+  }
+
+  prove every side: Side {
+    if cluster.has(side) and side_allows(self, cluster.box, cell, height) {
+      side_allows(self, side, cell, height)
+    }
+  } by {
+    no_side_is_stricter_than_its_box(self, side, cluster.box, cell, height)
+  }
+
+  limit = @limit(cluster.box, cell) else return height
+  if limit >= height { return height }
+  if cluster.halves.is_empty() { return limit }
+
+  // The nearer half goes first, since its limits usually rule out the other's.
+  (first, second) = (cluster.halves[0], cluster.halves[1])
+  if squared_distance(cell, first.box) <= squared_distance(cell, second.box) {
+    @lower(@lower(height, first, cell), second, cell)
+  } else {
+    @lower(@lower(height, second, cell), first, cell)
+  }
+}
+
+proof fn no_side_is_stricter_than_its_box(
+  zoning: Zoning,
+  side: Side,
+  box: Side,
+  cell: Cell,
+  height: Centimeters,
+) {
+  require is_inside(side, box), side_allows(zoning, box, cell, height)
+  claim side_allows(zoning, side, cell, height)
+
+  prove distance(cell, box) <= distance(cell, side)
+}
