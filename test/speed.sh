@@ -20,7 +20,7 @@ draw() {
 }
 
 run() {
-  (ulimit -t 20; exec "$PROGRAM" lot --cell-size 10 --street-wall 600 --street-slope 1 "$@" > out)
+  (ulimit -t 20; exec "$PROGRAM" lot "$@" > out)
 }
 
 # With no setbacks, the ground floor has every cell.
@@ -32,9 +32,10 @@ builds_everywhere() {
 # Whether the cap, the planes or the setbacks decide most of the heights.
 try_shape() {
   draw "$1" "$2"
-  builds_everywhere --cap 2400
-  builds_everywhere --cap 30000 --side-slope 2 --rear-slope 0.5
-  run --cap 2400 --street-setback 100 --side-setback 50 --rear-setback 200
+  rules="--cell-size 10 --street-wall 600 --street-slope 1"
+  builds_everywhere $rules --cap 2400
+  builds_everywhere $rules --cap 30000 --side-slope 2 --rear-slope 0.5
+  run $rules --cap 2400 --street-setback 100 --side-setback 50 --rear-setback 200
 }
 
 try_shape 300 '(x + y) % 2 == 0'                       # a chessboard, which is nearly all sides
@@ -42,3 +43,8 @@ try_shape 707 'abs(x) + abs(y) <= r'                   # a square that's turned 
 try_shape 564 'x * x + y * y <= r * r'                 # a circle
 try_shape 500 'y % 4 != 0'                             # long stripes
 try_shape 500 'x % 10 != 0 || y % 10 != 0'             # ten thousand light wells
+
+# A floor for each centimeter, up to the highest cap.
+draw 500 1
+builds_everywhere --street-wall 600 --street-slope 1000 --cap 1000000 --floor-height 1
+test "$(wc -l < out)" -eq 1000002
