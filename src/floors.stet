@@ -1,4 +1,5 @@
 // The floors that fit in an envelope, and their areas.
+import cost
 import unicode
 import ./zoning { Centimeters, Column, Spacing }
 
@@ -35,6 +36,9 @@ pub fn stack(columns: [Column], cell_size: Spacing, story: Spacing) -> List<Floo
   // No floor is empty, and there's no room anywhere for one more.
   claim every floor in result { floor.cells > 0 }
   claim every column in columns { column.height < (result.size + 1) * story }
+
+  // The work grows with the cells plus the floors, and not with their product.
+  claim cost.steps() <= 10 * (columns.size + result.size + 1)
 
   List.filled_by(tallest(columns) / story, at => {
     ceiling = (at + 1) * story
