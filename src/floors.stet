@@ -13,8 +13,49 @@ pub fn tallest(columns: [Column]) -> Centimeters {
   columns.map(column => column.height).max() else 0
 }
 
-fn cells_reaching(columns: [Column], height: Int) -> Size {
-  columns.count(column => column.height >= height)
+// For each number of stories from 0 to `most`, how many cells have room for exactly that many.
+fn tally(columns: [Column], story: Spacing, most: Centimeters) -> List<Size> {
+  require every column in columns { column.height / story <= most }
+  claim result.size == most + 1
+  claim every stories, cells in result {
+    cells == columns.count(column => column.height / story == stories)
+  }
+
+  claim cost.steps() <= 2 * (columns.size + most + 1)
+
+  var counts = List.filled(most + 1, Size(0))
+  for at, column in columns {
+    invariant counts.size == most + 1
+    invariant every stories, cells in counts {
+      cells == columns[..at].count(done => done.height / story == stories)
+    }
+
+    counts[column.height / story] += 1
+  }
+
+  counts
+}
+
+// The same, for at least that many stories.
+fn cells_reaching(columns: [Column], story: Spacing, most: Centimeters) -> List<Size> {
+  require every column in columns { column.height / story <= most }
+  claim result.size == most + 1
+  claim every stories, cells in result {
+    cells == columns.count(column => column.height >= stories * story)
+  }
+
+  claim cost.steps() <= 5 * (columns.size + most + 1)
+
+  exactly = tally(columns, story, most)
+  var reaching = List<Size>(), left = columns.size
+  for stories, cells in exactly {
+    invariant left == columns.count(column => column.height >= stories * story)
+
+    reaching.push(left)
+    left -= cells
+  }
+
+  reaching
 }
 
 // Lists the floors from the ground up. A cell counts toward a floor if it reaches the ceiling.
@@ -40,9 +81,10 @@ pub fn stack(columns: [Column], cell_size: Spacing, story: Spacing) -> List<Floo
   // The work grows with the cells plus the floors, and not with their product.
   claim cost.steps() <= 10 * (columns.size + result.size + 1)
 
-  List.filled_by(tallest(columns) / story, at => {
+  reaching = cells_reaching(columns, story, tallest(columns) / story)
+  List.filled_by(reaching.size - 1, at => {
     ceiling = (at + 1) * story
-    cells = cells_reaching(columns, ceiling)
+    cells = reaching[at + 1]
     Floor { level: at * story, ceiling, cells, area: i128(cells) * cell_size * cell_size }
   })
 }
