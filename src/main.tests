@@ -265,6 +265,17 @@ test "the saved map shows the whole lot to scale, with each edge in its legend's
   })
 }
 
+test "the legend has room for a tiny lot's scale bar, and for a sun with many digits"
+    with scenarios {
+  sun = "--sun-azimuth 163.482117 --sun-altitude 41.257339"
+  with_tool(() => {
+    expect run_command("{rules} {sun} --cell-size 1 -o a.svg", input: " R\nI#I\n S").exit_code == 0
+    svg = read_file("a.svg") else ""
+    expect SavedMap(svg).scale_bar().0 <= 196
+    expect svg.contains(">Sun at 163.48°, 41.26° up<")
+  })
+}
+
 test "the sun is in the northwest and 45 degrees up, unless it's moved" with scenarios {
   with_tool(() => {
     _ = save_map(rules, plan, 315, 45)
