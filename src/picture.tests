@@ -1,5 +1,6 @@
 import shading { srgb }
 import ./lots { Cell }
+import ./saved_map { SavedMap }
 
 // One row of 1 m cells, whose first is at 5, 7 in the plan.
 fn row_of(heights: [Int]) -> List<Column> {
@@ -87,6 +88,23 @@ test "the scale bar is true to the map" {
   // 720 pixels show 60 cells of half a meter, so 5 m is 120 pixels.
   expect scale_bar(Frame { corner: vec2(0, 0), size: 60 }, 50).text()
     == "<rect width='120.0' height='4'/><text x='0' y='22'>5 m</text>"
+}
+
+test "all of the legend fits in the picture, for a lot of any size under any sun" (
+  height: zoning.Centimeters,
+  cell_size: zoning.Spacing,
+  sun: Sun,
+) {
+  // From the legend's margin to the picture's edge. A character averages under 7.5 pixels.
+  room = 196.0
+  columns = [0, each(1, 999_999)].map(x => Column { cell: Cell { x, y: 0 }, height })
+  sides = Kind.all.map(kind => Side { kind, left: 0, top: 0, right: 0, bottom: 1 })
+  map = SavedMap(draw(Field(columns), columns, sides, Relief { sun, cell_size, tallest: height }))
+  for (words, x) in map.labels() { expect F64(x) + 7.5 * F64(words.char_count()) <= room }
+
+  (pixels, meters) = map.scale_bar()
+  expect room / 3 <= pixels <= room
+  expect (pixels - meters * 100 / F64(cell_size) * 720 / map.view().size).abs() < 0.06
 }
 
 test "any heights under any sun give a picture with real numbers" (

@@ -112,6 +112,13 @@ pub fn SavedMap.sun(self) -> (F64, F64) {
   (number(attribute(circles[1], "cx")), number(attribute(circles[1], "cy")))
 }
 
+// Each label's words, and how far it starts from the legend's margin, in pixels.
+pub fn SavedMap.labels(self) -> List<(Text, Int)> {
+  tags(@svg, "text")
+    .filter(tag => tag.contains(" x="))
+    .map(tag => (Text(tag.cut('>').1 else panic("a tag ends")), whole(attribute(tag, "x"))))
+}
+
 // The scale bar's length in pixels, and the meters that it's labeled with.
 pub fn SavedMap.scale_bar(self) -> (F64, F64) {
   (bars, labels) = (tags(@svg, "rect"), tags(@svg, "text"))
