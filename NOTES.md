@@ -34,6 +34,7 @@
   slopes to 1,000, and a plan to 1,000,000 lines and columns.
 - Areas are exact, so they have four decimals when two aren't enough.
 - The map's colors run from the ground to that envelope's tallest cell, so they differ between maps.
+- The legend gives the sun's angles to two decimals, and the key's heights down to the centimeter.
 - The shadow is drawn on level ground only, and not on the building's own roofs. A long one runs off
   the map.
 - The picture is saved only with `-o`. It replaces a file of that name, unless that's the plan or an

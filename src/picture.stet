@@ -25,11 +25,13 @@ fn css(color: Rgb) -> Text {
   "#" + color.opaque().to_packed().le_bytes()[..3].map(byte => Int(byte).hex(2)).join("")
 }
 
-type Meters = Decimal(2)
+type Meters = Decimal(3)
 
-fn meters(centimeters: Int) -> Text {
-  "{Meters.units(centimeters).text().without_trailing_zeros()} m"
+fn meters(millimeters: Int) -> Text {
+  "{Meters.units(millimeters).text().without_trailing_zeros()} m"
 }
+
+fn degrees(angle: F32) -> Text { "{angle.to_fixed(2).without_trailing_zeros()}°" }
 
 // Neighbors in a row that share a value, which are drawn as one shape.
 data Run<T> { x: Int, y: Int, width: Int, value: T }
@@ -135,8 +137,9 @@ fn height_key(tallest: Int) -> Html {
     stops.push("<stop offset='{at * 100 / (ramp.size - 1)}%' stop-color='{css(color)}'/>")
   }
 
-  marks =
-    [0, 1, 2, 3, 4].map(quarter => label(32, 215 - 45 * quarter, meters(tallest * quarter / 4)))
+  marks = [0, 1, 2, 3, 4].map(
+    quarter => label(32, 215 - 45 * quarter, meters(tallest * quarter / 4 * 10))
+  )
   """
     <linearGradient id="ramp" x1="0" y1="1" x2="0" y2="0">{stops}</linearGradient>
     {label(0, 12, "Allowed height")}<rect y="30" width="22" height="180" fill="url(#ramp)"/>{marks}
@@ -169,22 +172,22 @@ fn compass(sun: Sun) -> Html {
       <text y="-42" text-anchor="middle">N</text>
       <circle cx="{at.x.to_fixed(1)}" cy="{at.y.to_fixed(1)}" r="7" fill="#f5b21a"/>
     </g>
-    {label(0, 104, "Sun at {sun.azimuth}°, {sun.altitude}° up")}
+    {label(0, 104, "Sun at {degrees(sun.azimuth)}, {degrees(sun.altitude)} up")}
     """
 }
 
-// Its length is the largest power of ten centimeters, or two or five times one, that fits.
+// Its length is the largest power of ten millimeters, or two or five times one, that fits.
 fn scale_bar(frame: Frame, cell_size: Int) -> Html {
-  pixels_per_centimeter = F32(map_pixels) / (frame.size * F32(cell_size))
+  pixels_per_millimeter = F32(map_pixels) / (frame.size * F32(cell_size * 10))
   var length = 1
   for power in 0..=12 {
     for multiple in [1, 2, 5] {
       candidate = multiple * 10.pow(power)
-      if F32(candidate) * pixels_per_centimeter <= 170 { length = candidate }
+      if F32(candidate) * pixels_per_millimeter <= 170 { length = candidate }
     }
   }
 
-  pixels = (F32(length) * pixels_per_centimeter).to_fixed(1)
+  pixels = (F32(length) * pixels_per_millimeter).to_fixed(1)
   "<rect width='{pixels}' height='4'/>{label(0, 22, meters(length))}"
 }
 

@@ -20,7 +20,11 @@ fn drawn(heights: [Int], sun: Sun) -> Text {
 const west = Sun { azimuth: 270, altitude: 45 }
 
 expect css(srgb(0x0a80ff)) == "#0a80ff"
-expect [0, 5, 1250, 3000].map(length => meters(length)) == ["0 m", "0.05 m", "12.5 m", "30 m"]
+
+expect [0, 2, 50, 12_500, 30_000].map(length => meters(length))
+  == ["0 m", "0.002 m", "0.05 m", "12.5 m", "30 m"]
+
+expect [degrees(0), degrees(-0.0), degrees(100), degrees(22.5)] == ["0°", "0°", "100°", "22.5°"]
 
 test "a run stops at a new value, a gap or a new row" {
   columns = [(1, 1, 5), (2, 1, 5), (3, 1, 6), (5, 1, 6), (6, 2, 6)].map(((x, y, height)) => Column {
