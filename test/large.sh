@@ -17,6 +17,12 @@ test "$(awk 'NR > 1 { printf "%s ", $NF }' out)" = "8820.00 8526.00 8232.00 2557
 test "$(tail -n 1 square.svg)" = "</svg>"
 test "$("$PROGRAM" square $rules --heights | wc -l)" -eq 1000
 
+# With planes on the sides, most cells cast a shadow of their own. A browser takes minutes to fill
+# one path that holds them all, and seconds if no path has over 1,000 pieces, which begin with M.
+"$PROGRAM" square --cell-size 3 --street-wall 600 --street-slope 0.5 --side-slope 0.7 --cap 1500 \
+  -o hipped.svg > out
+test "$(tr -cd 'M<' < hipped.svg | tr '<' '\n' | wc -L)" -le 1000
+
 printf ' RR\nI##I\n SS\n' | "$PROGRAM" --cell-size 1000000 --street-wall 1000000 \
   --street-slope 1000 --cap 1000000 --floor-height 1 -o tall.svg > out
 test "$(tail -n 1 out | awk '{ print $NF }')" = "200000000000000.00"
