@@ -1,3 +1,4 @@
+import random
 import shading { srgb }
 import ./lots { Cell }
 import ./saved_map { SavedMap }
@@ -109,6 +110,27 @@ test "all of the legend fits in the picture, for a lot of any size under any sun
   (pixels, meters) = map.scale_bar()
   expect room / 3 <= pixels <= room
   expect (pixels - meters * 100 / F64(cell_size) * 720 / map.view().size).abs() < 0.06
+}
+
+test "however ragged a building is, it's all drawn, in paths that a browser can fill" (
+  seed: u16,
+  sun: Sun,
+) {
+  // A chessboard of towers, some of them missing, so that each has one shadow and four walls.
+  var rng = random.new(seed)
+  columns = List.filled_by(51 * 51, at => Column {
+    cell: Cell { x: at % 51, y: at / 51 },
+    height: if at % 2 == 0 { rng.below(10) * 100 } else { 0 },
+  })
+
+  towers = columns
+    .filter(column => column.height > 0)
+    .map(column => (Int(column.cell.x), Int(column.cell.y)))
+  map = SavedMap(draw(Field(columns), columns, [], Relief { sun, cell_size: 100, tallest: 900 }))
+  sizes = map.path_sizes()
+  expect sizes.filter(size => size > 1000) == []
+  expect sizes.sum() == 5 * towers.size
+  expect Set.of(map.shadows().keys()) == Set.of(towers)
 }
 
 test "any heights under any sun give a picture with real numbers" (

@@ -71,6 +71,11 @@ fn pieces(tag: Str) -> List<List<F64>> {
     )
 }
 
+// How many pieces each of the map's paths has.
+pub fn SavedMap.path_sizes(self) -> List<Int> {
+  tags(@drawing(), "path").map(tag => attribute(tag, "d").count("M"))
+}
+
 // The square of ground that's shown.
 pub data View { left: F64, top: F64, size: F64 }
 
