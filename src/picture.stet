@@ -73,27 +73,36 @@ fn roofs(field: Field, columns: [Column], relief: Relief) -> List<Html> {
   colors.filter_map(run => rectangle(run, try run.value))
 }
 
-// A path that sweeps each block from its corner nearest the sun to the end of its shadow.
-fn ground_shadow(levels: [Run<Centimeters>], relief: Relief, frame: Frame) -> Text {
+// A browser's time for one path grows much faster than its pieces, so a long one is split up.
+fn paths(pieces: [Text]) -> List<Html> { pieces.chunks(1000).map(chunk => path_of(chunk.join(""))) }
+
+fn path_of(outline: Str) -> Html {
+  """
+    <path d="{outline}" vector-effect="non-scaling-stroke"/>
+    """
+}
+
+// Pieces of a path, which sweep each block from its corner nearest the sun to its shadow's end.
+fn ground_shadow(levels: [Run<Centimeters>], relief: Relief, frame: Frame) -> List<Text> {
   // Every block starts at the same corner, so that they wind the same way and overlaps stay filled.
   sun = relief.sun.bearing()
-  var path = ""
+  var pieces = List<Text>()
   for run in levels {
     if run.value == 0 { continue }
     (x, width) = if sun.x <= 0 { (run.x, run.width) } else { (run.x + run.width, -run.width) }
     (y, depth) = if sun.y <= 0 { (run.y, 1) } else { (run.y + 1, -1) }
     reach = relief.shadow(run.value, 2 * frame.size)
-    path.add("M{x} {y}h{width}l{point(reach)}v{depth}h{-width}l{point(-reach)}z")
+    pieces.push("M{x} {y}h{width}l{point(reach)}v{depth}h{-width}l{point(-reach)}z")
   }
 
-  path
+  pieces
 }
 
 fn point(at: Vec2) -> Text { "{at.x.to_fixed(2)} {at.y.to_fixed(2)}" }
 
-// A path along the building's outer walls.
-fn walls(field: Field, columns: [Column]) -> Text {
-  var path = ""
+// Pieces of a path along the building's outer walls.
+fn walls(field: Field, columns: [Column]) -> List<Text> {
+  var pieces = List<Text>()
   for column in columns {
     if column.height == 0 { continue }
     for (dx, dy) in [(0, -1), (1, 0), (0, 1), (-1, 0)] {
@@ -102,11 +111,11 @@ fn walls(field: Field, columns: [Column]) -> Text {
       }
 
       (x, y) = (column.cell.x - field.left + max(dx, 0), column.cell.y - field.top + max(dy, 0))
-      path.add("M{x} {y}{if dx == 0 { "h" } else { "v" }}1")
+      pieces.push("M{x} {y}{if dx == 0 { "h" } else { "v" }}1")
     }
   }
 
-  path
+  pieces
 }
 
 fn lot_line(field: Field, side: Side) -> Html {
@@ -201,9 +210,9 @@ pub fn draw(field: Field, columns: [Column], sides: [Side], relief: Relief) -> T
     <rect width="100%" height="100%" fill="{paper}"/>
     <svg width="{map_pixels}" height="{map_pixels}" viewBox="{view}">
     <g shape-rendering="crispEdges">{yards(levels)}</g>
-    <path d="{ground_shadow(levels, relief, frame)}" fill="{shadow_color}" opacity="{shadow_opacity}"/>
+    <g fill="{shadow_color}" opacity="{shadow_opacity}" shape-rendering="crispEdges">{paths(ground_shadow(levels, relief, frame))}</g>
     <g shape-rendering="crispEdges">{roofs(field, columns, relief)}</g>
-    <path d="{walls(field, columns)}" stroke="{ink}" shape-rendering="crispEdges" vector-effect="non-scaling-stroke"/>
+    <g stroke="{ink}" shape-rendering="crispEdges">{paths(walls(field, columns))}</g>
     <g stroke-width="4" stroke-linecap="round">{sides.map(side => lot_line(field, side))}</g>
     </svg>
     <g transform="translate({map_pixels} 0)" font-family="sans-serif" font-size="14" fill="{ink}">

@@ -61,7 +61,7 @@ test "a block's shadow runs from its sunny corner, away from the sun" {
 
 test "walls go around the building, and not between its cells" {
   columns = row_of([0, 300, 600])
-  expect walls(Field(columns), columns) == "M1 0h1M1 1h1M1 0v1M2 0h1M3 0v1M2 1h1"
+  expect walls(Field(columns), columns).join("") == "M1 0h1M1 1h1M1 0v1M2 0h1M3 0v1M2 1h1"
 }
 
 test "the map has room for a short shadow, wherever it falls" {

@@ -76,6 +76,11 @@ pub fn SavedMap.path_sizes(self) -> List<Int> {
   tags(@drawing(), "path").map(tag => attribute(tag, "d").count("M"))
 }
 
+// The paths in the map's group that has this attribute.
+fn SavedMap.layer(self, name: Str) -> List<Text> {
+  tags(between(@drawing(), " {name}=", "</g>"), "path")
+}
+
 // The square of ground that's shown.
 pub data View { left: F64, top: F64, size: F64 }
 
@@ -86,9 +91,8 @@ pub fn SavedMap.view(self) -> View {
 
 // How far east and south each cell's shadow reaches.
 pub fn SavedMap.shadows(self) -> Map<(Int, Int), (F64, F64)> {
-  paths = tags(@drawing(), "path")
   var shadows = Map<(Int, Int), (F64, F64)>()
-  for piece in pieces(paths[0]) {
+  for piece in @layer("opacity").flat_map(tag => pieces(tag)) {
     [x, y, width, east, south, depth, ..] = piece else panic("a shadow has six sides")
     (left, top) = (whole("{min(x, x + width)}"), whole("{min(y, y + depth)}"))
     for at in 0..whole("{width.abs()}") { shadows[(left + at, top)] = (east, south) }
@@ -99,9 +103,8 @@ pub fn SavedMap.shadows(self) -> Map<(Int, Int), (F64, F64)> {
 
 // The color of each cell's width of lot line, by its first point and whether it runs east.
 pub fn SavedMap.lot_lines(self) -> Map<(Int, Int, Bool), Color> {
-  paths = tags(@drawing(), "path")
   var lines = Map<(Int, Int, Bool), Color>()
-  for tag in paths[2..] {
+  for tag in @layer("stroke-width") {
     [x, y, east, south] =
       pieces(tag)[0].map(length => whole("{length}")) else panic("a side is straight")
     for at in 0..east { lines[(x + at, y, true)] = color(attribute(tag, "stroke")) }
