@@ -29,6 +29,17 @@ pub spec fn is_readable(plan: Str) -> Bool {
   }
 }
 
+pub spec fn is_too_large(plan: Str) -> Bool {
+  plan.lines().size > 1_000_000 or any line in plan.lines() { line.char_list().size > 1_000_000 }
+}
+
+pub spec fn is_blank_toward(plan: Str, x: Int, y: Int, way: Str) -> Bool {
+  (way == "north" and is_blank(plan, x, y - 1))
+    or (way == "east" and is_blank(plan, x + 1, y))
+    or (way == "south" and is_blank(plan, x, y + 1))
+    or (way == "west" and is_blank(plan, x - 1, y))
+}
+
 pub spec fn is_beside_blank(plan: Str, x: Int, y: Int) -> Bool {
   is_blank(plan, x, y - 1)
     or is_blank(plan, x + 1, y)

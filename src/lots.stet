@@ -1,7 +1,8 @@
 // A lot's cells and sides, and how they're read from a plan that's drawn in text.
 import ./drawing {
   Edge, are_cells_of, are_sides_of, covers, is_covered, is_straight, has_cell, has_unmarked_edge,
-  is_beside_blank, is_cell, is_in_reading_order, is_known, is_readable, letter, mark_at,
+  is_blank_toward, is_cell, is_too_large, is_in_reading_order, is_known, is_readable, letter,
+  mark_at,
 }
 
 // Far more than any lot needs. It keeps the arithmetic on distances from overflowing.
@@ -91,7 +92,7 @@ fn read_squares(plan: Str) -> List<List<Square>> {
   claim succeeds == is_readable(plan)
   claim if succeeds { is_grid_of(result, plan) }
   claim if fails problem {
-    problem is :too_large
+    (problem is :too_large and is_too_large(plan))
       or (problem is :unknown_mark(cell) and not is_known(mark_at(plan, cell.x, cell.y)))
   }
 
@@ -206,7 +207,9 @@ spec fn is_exposed(rows: [List<Square>], cell: Cell) -> Bool {
 fn trace_sides(rows: [List<Square>], cells: [Cell]) -> List<Side> {
   claim fails == any cell in cells { is_exposed(rows, cell) }
   claim if fails problem {
-    problem is :unmarked_edge(cell, _) and cells.has(cell) and is_exposed(rows, cell)
+    problem is :unmarked_edge(cell, way) and cells.has(cell) and any facing: Facing {
+      way == facing.name and square_at(rows, cell.x + facing.dx, cell.y + facing.dy) is :outside
+    }
   }
 
   claim if succeeds {
@@ -251,9 +254,12 @@ pub fn parse(plan: Str) -> Lot {
 
   // A refusal points at a real mistake.
   claim if fails :unknown_mark(cell) { not is_known(mark_at(plan, cell.x, cell.y)) }
-  claim if fails :unmarked_edge(cell, _) {
-    is_cell(plan, cell.x, cell.y) and is_beside_blank(plan, cell.x, cell.y)
+  claim if fails :unmarked_edge(cell, facing) {
+    is_cell(plan, cell.x, cell.y) and is_blank_toward(plan, cell.x, cell.y, facing)
   }
+
+  claim if fails :no_cells { not has_cell(plan) }
+  claim if fails :too_large { is_too_large(plan) }
 
   claim if succeeds { are_cells_of(result.cells, plan) }
   claim if succeeds { are_sides_of(result.sides, plan) }
