@@ -1,6 +1,7 @@
 // An envelope's heights, to be looked up by place.
 import ./drawing { is_in_reading_order }
-import ./zoning { Centimeters, Column }
+import ./lots
+import ./zoning { Centimeters, Column, Zoning }
 
 // The bounds are the grid lines around the lot.
 pub type Field {
@@ -50,6 +51,15 @@ pub fn Field.new(columns: [Column]) -> Field {
   }
 
   field
+}
+
+// Field.new only promises the heights of columns that are in reading order, as every plan's are.
+pub proof fn holds_each_height(rules: Zoning, plan: Str) {
+  claim if lots.parse(plan) returns lot
+      and zoning.envelope(rules, lot) returns columns
+      and Field.new(columns) returns field {
+    every column in columns { field.at(column.cell.x, column.cell.y) == column.height }
+  }
 }
 
 // Returns none outside the lot.

@@ -105,7 +105,8 @@ fn save_picture(out: Path, plan: Plan, svg: Str) {
 }
 
 fn run(options: Options) {
-  // It prints the heights or the floors of the lot that it read, and nothing else.
+  // It prints the heights or the floors of the lot that it read, and nothing else. That doesn't
+  // count a picture that's saved to /dev/stdout.
   claim if succeeds {
     any lots.parse(_) returned lot {
       spec columns = zoning.envelope(options.zoning(), lot)
@@ -121,6 +122,10 @@ fn run(options: Options) {
   // A plan that's refused gets no output of either kind.
   claim before io.with_stdout(_) { lots.parse returned _ }
   claim before io.save(_, _) { lots.parse returned _ }
+
+  // No file is replaced until it's been found not to be the plan.
+  claim before io.save(path, _) { Plan.is_in(file: path) returned false }
+
   claim never uses Stdout except [io.with_stdout]
   claim never uses files except [files.read, io.save]
 
