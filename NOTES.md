@@ -4,6 +4,9 @@
 - **Where is a distance measured from?** We take the shortest straight line from any part of the
   cell to the side, rounded down to whole cells. A cell that touches a side, even at a corner, is 0
   from it. So no part of a built cell is in a setback or above a plane.
+- **Should a plane use the exact distance?** The spec asks for whole cells only for setbacks, and we
+  use them for planes too. So near a corner or a slanted side, a height can be up to one cell's rise
+  below the true plane: 1.11 m, for a slope of 2.7 and a 1 m cell that's 1.41 m away.
 - **Where does a plane start?** At the top of the street wall, which stands on the setback line and
   not on the lot line. The first cell behind the setback is exactly as high as the street wall.
 - **Which sides have planes?** Every street has one. Sides and rears have one only if they're given
@@ -12,6 +15,10 @@
   own slope. It shares the street's setback and wall height.
 - **When does a cell count toward a floor?** When the whole story fits, up to its ceiling. With 3 m
   floors, a cell that's 8.99 m high has two.
+- **Should a side limit only the cells behind it?** Now every side limits every cell, even around a
+  corner, across a gap or in a separate piece of the lot.
+- **Should the building shade its own roofs?** Now a roof is lit by its slope alone, so under a low
+  sun, one that's behind a taller wing still looks sunlit. The shadow is drawn on level ground only.
 
 ## Rules that must always hold
 1. A cell's height is the lowest of the limits that apply to it: never more, and never less.
@@ -23,9 +30,9 @@
    for it.
 6. A lot with an unmarked edge is refused, since it would escape that side's limits.
 7. The picture is lit from where the sun is said to be.
+8. The picture is never saved over the plan.
 
 ## Other rules
-- Every side limits every cell, even around a corner, across a gap or in a separate piece of the lot.
 - A letter marks every edge of the lot that it touches, so at an inside corner it marks two. One that
   touches none is ignored.
 - A lot needn't have a street.
@@ -35,7 +42,8 @@
 - Areas are exact, so they have four decimals when two aren't enough.
 - The map's colors run from the ground to that envelope's tallest cell, so they differ between maps.
 - The legend gives the sun's angles to two decimals, and the key's heights down to the centimeter.
-- The shadow is drawn on level ground only, and not on the building's own roofs. A long one runs off
-  the map.
+- A long shadow runs off the map.
+- The CSV covers the whole rectangle around the lot, so it's huge if the lot's pieces are far apart.
 - The picture is saved only with `-o`. It replaces a file of that name, unless that's the plan or an
   exact copy of it. A plan that another program changes on its way in can't be traced to its file.
+- `-o` refuses a named pipe. With `-o /dev/stdout`, the table or the CSV follows the picture.

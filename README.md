@@ -41,22 +41,24 @@ decimals. `--street-wall`, `--street-slope` and `--cap` are required. Cells are 
 prints each cell's height as CSV in place of the floors, and `--help` lists the rest.
 
 It exits with 1 for a mistake in the plan, 2 for a wrong option or a plan that can't be read, and 3
-if the output can't be written.
+if the output can't be written. If its reader stops early, as `head` does, it ends quietly with 141.
 
 ## What's proved, and what's tested
 Proved, for any plan's text and any zoning:
 - A plan is accepted exactly when it has a cell, uses only the marks above, keeps them within a
-  million lines and columns, and has no unmarked edge. A refusal's place has that mistake.
+  million lines and columns, and has no unmarked edge. A refusal's reason is true, and its place
+  and edge have that mistake.
 - The lot's cells are the plan's `#`s, once each. Its sides cover exactly the edges between a `#` and
   a letter, each as that letter's kind.
 - Each cell's height meets the cap, and the setback and plane of every marked edge, and one more
-  centimeter wouldn't.
+  centimeter wouldn't. The planes go by whole cells of distance, as the setbacks do.
 - A cell that's fewer whole cells from a side than its setback has height zero. Every other cell
   reaches at least the street wall, or the cap if that's lower.
 - That distance is the shortest straight line from the cell to the side, rounded down. So no point
   of a built cell is in a setback or above a plane, from whichever point of a side you measure.
 - A floor's area is that of exactly the cells that reach its ceiling, and never grows from one floor
-  to a higher one. Every floor that fits is listed.
+  to a higher one. Every floor that fits is listed, and counting them takes steps in proportion to
+  the cells plus the floors.
 - Each floor's row of the table has that floor's numbers, the total is their sum, and areas are
   written exactly.
 - The CSV has each cell's height in its own row and column, and nothing outside the lot.
@@ -72,9 +74,11 @@ Only tested:
   compared with a plain model, on generated lots and options.
 - All of the picture. The tests read the saved SVG back, for generated lots, suns and cell sizes.
   They compare each cell's color with a plain model's, and check the shadows, the compass, the lot
-  lines and the scale bar. The outer walls and the height key are checked by examples. No test
-  renders the picture.
-- The messages' words, the exit codes, and that the picture is saved whole and never over the plan.
+  lines, the scale bar and that the legend fits. The outer walls and the height key are checked by
+  examples. No test renders the picture.
+- The messages' words, the exit codes, and that the picture is saved whole. It's proved that the file
+  is checked for being the plan first, but that check is only tested.
+- The time that the heights take, on up to a million cells in several shapes.
 - The examples on this page, which test/readme.sh runs.
 
 The ranges of numbers are checked at run time, as they're read.
