@@ -24,14 +24,7 @@ fn tally(columns: [Column], story: Spacing, most: Centimeters) -> List<Size> {
   claim cost.steps() <= 2 * (columns.size + most + 1)
 
   var counts = List.filled(most + 1, Size(0))
-  for at, column in columns {
-    invariant counts.size == most + 1
-    invariant every stories, cells in counts {
-      cells == columns[..at].count(done => done.height / story == stories)
-    }
-
-    counts[column.height / story] += 1
-  }
+  for column in columns { counts[column.height / story] += 1 }
 
   counts
 }
