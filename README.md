@@ -57,8 +57,7 @@ Proved, for any plan's text and any zoning:
 - That distance is the shortest straight line from the cell to the side, rounded down. So no point
   of a built cell is in a setback or above a plane, from whichever point of a side you measure.
 - A floor's area is that of exactly the cells that reach its ceiling, and never grows from one floor
-  to a higher one. Every floor that fits is listed, and counting them takes steps in proportion to
-  the cells plus the floors.
+  to a higher one. Every floor that fits is listed.
 - Each floor's row of the table has that floor's numbers, the total is their sum, and areas are
   written exactly.
 - The CSV has each cell's height in its own row and column, and nothing outside the lot.
@@ -78,7 +77,7 @@ Only tested:
   examples. No test renders the picture.
 - The messages' words, the exit codes, and that the picture is saved whole. It's proved that the file
   is checked for being the plan first, but that check is only tested.
-- The time that the heights take, on up to a million cells in several shapes.
+- The time that a run takes, on up to a million cells in several shapes, and on a million floors.
 - The examples on this page, which test/readme.sh runs.
 
 The ranges of numbers are checked at run time, as they're read.

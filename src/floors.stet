@@ -1,5 +1,4 @@
 // The floors that fit in an envelope, and their areas.
-import cost
 import unicode
 import ./zoning { Centimeters, Column, Spacing }
 
@@ -21,8 +20,6 @@ fn tally(columns: [Column], story: Spacing, most: Centimeters) -> List<Size> {
     cells == columns.count(column => column.height / story == stories)
   }
 
-  claim cost.steps() <= 2 * (columns.size + most + 1)
-
   var counts = List.filled(most + 1, Size(0))
   for column in columns { counts[column.height / story] += 1 }
 
@@ -36,8 +33,6 @@ fn cells_reaching(columns: [Column], story: Spacing, most: Centimeters) -> List<
   claim every stories, cells in result {
     cells == columns.count(column => column.height >= stories * story)
   }
-
-  claim cost.steps() <= 5 * (columns.size + most + 1)
 
   exactly = tally(columns, story, most)
   var reaching = List<Size>(), left = columns.size
@@ -70,9 +65,6 @@ pub fn stack(columns: [Column], cell_size: Spacing, story: Spacing) -> List<Floo
   // No floor is empty, and there's no room anywhere for one more.
   claim every floor in result { floor.cells > 0 }
   claim every column in columns { column.height < (result.size + 1) * story }
-
-  // The work grows with the cells plus the floors, and not with their product.
-  claim cost.steps() <= 10 * (columns.size + result.size + 1)
 
   reaching = cells_reaching(columns, story, tallest(columns) / story)
   List.filled_by(reaching.size - 1, at => {

@@ -44,7 +44,9 @@ try_shape 564 'x * x + y * y <= r * r'                 # a circle
 try_shape 500 'y % 4 != 0'                             # long stripes
 try_shape 500 'x % 10 != 0 || y % 10 != 0'             # ten thousand light wells
 
-# A floor for each centimeter, up to the highest cap.
+# A floor for each centimeter up to the highest cap, under a flat, a steep and a gentle roof.
 draw 500 1
-builds_everywhere --street-wall 600 --street-slope 1000 --cap 1000000 --floor-height 1
-test "$(wc -l < out)" -eq 1000002
+for roof in "1000000 --street-slope 0" "600 --street-slope 1000" "600 --street-slope 20"; do
+  builds_everywhere --street-wall $roof --cap 1000000 --floor-height 1
+  test "$(wc -l < out)" -eq 1000002
+done
