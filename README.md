@@ -40,6 +40,12 @@ decimals. `--street-wall`, `--street-slope` and `--cap` are required. Cells are 
 (`--cell-size`) and floors 300 cm high (`--floor-height`), unless you say otherwise. `--heights`
 prints each cell's height as CSV in place of the floors, and `--help` lists the rest.
 
+Planes go by whole cells of distance, so near a corner or a slanted side, a height can be up to one
+cell's rise below the true plane. Smaller cells reduce the floor area that this costs.
+
+In the picture, a building doesn't shade its own roofs: one that's behind a taller wing still looks
+sunlit. The shadow is drawn on the ground only.
+
 It exits with 1 for a mistake in the plan, 2 for a wrong option or a plan that can't be read, and 3
 if the output can't be written. If its reader stops early, as `head` does, it ends quietly with 141.
 
