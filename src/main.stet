@@ -2,12 +2,13 @@
 import cli
 import io
 import system
+import ./designs { Design }
 import ./fields { Field }
 import ./floors
 import ./lots
 import ./picture
 import ./relief { Altitude, Azimuth, Relief, Sun }
-import ./zoning { Centimeters, Rule, Setback, Slope, Spacing, Zoning }
+import ./zoning { Centimeters, Column, Rule, Setback, Slope, Spacing, Zoning }
 
 // Finds the largest building that a lot's zoning allows, draws it, and prints each floor's area.
 // In the plan, # is a cell, and S (street), W (wide street), I (side) or R (rear) beside it marks
@@ -29,7 +30,8 @@ data Options {
   sun_azimuth: Azimuth = 315,   // degrees clockwise from north
   sun_altitude: Altitude = 45,  // degrees above the horizon
   heights: Bool,                // print each cell's height as CSV, in place of the floors
-}
+  proposal: cli.File?,          // a design to check, in the layout that --heights prints
+} where proposal is none or not heights, "--heights can't be used with --proposal"
 
 Options is cli.Cli {
   plan as "PLAN"
@@ -44,6 +46,7 @@ Options is cli.Cli {
   out as "-o --out FILE"
   sun_azimuth as "--sun-azimuth DEG"
   sun_altitude as "--sun-altitude DEG"
+  proposal as "--proposal FILE"
 }
 
 fn Options.zoning(self) -> Zoning {
@@ -70,32 +73,40 @@ fn Options.zoning(self) -> Zoning {
 
 type Failure { exit_code: u8, message: Text }
 
-// The path is none for standard input.
-data Plan { path: Path?, bytes: List<u8> }
+// The plan's file or the design's. The path is none for standard input.
+data Input { name: Text, path: Path?, bytes: List<u8> }
 
-fn read_plan(file: cli.File?) -> Plan {
+fn read_input(name: Str, file: cli.File?) -> Input {
   bytes = io.reader_or_stdin(file?.path()).read_all() catch e {
     fail Failure { exit_code: 2, message: "{e}" }
   }
 
-  Plan { path: file?.path(), bytes }
+  Input { name, path: file?.path(), bytes }
 }
 
-fn Plan.lot(self) -> lots.Lot {
+fn Input.lot(self) -> lots.Lot {
   lots.parse(@bytes.utf8_lossy()) catch e { fail Failure { exit_code: 1, message: e.message() } }
 }
 
+fn Input.design(self, lot: lots.Lot) -> Design {
+  designs.parse(@bytes.utf8_lossy(), lot) catch e {
+    fail Failure { exit_code: 1, message: e.message() }
+  }
+}
+
 // A pipe doesn't say which file it came from, so a file is also known by what it holds.
-fn Plan.is_in(self, file: Path) -> Bool {
+fn Input.is_in(self, file: Path) -> Bool {
   if @path is some(path) and io.is_same_file(path, file) { return true }
   stat = io.stat(file) else return false
   stat.kind is :file and stat.size == @bytes.size and io.read(file) == @bytes
 }
 
-fn save_picture(out: Path, plan: Plan, svg: Str) {
+fn save_picture(out: Path, inputs: [Input], svg: Str) {
   {
-    if plan.is_in(out) {
-      fail Failure { exit_code: 2, message: "the picture would replace the plan" }
+    for input in inputs {
+      if input.is_in(out) {
+        fail Failure { exit_code: 2, message: "the picture would replace the {input.name}" }
+      }
     }
 
     io.save(out, svg)
@@ -104,7 +115,18 @@ fn save_picture(out: Path, plan: Plan, svg: Str) {
   }
 }
 
-fn run(options: Options) {
+fn print_report(report: Str) {
+  io.with_stdout(print => print(report)) catch e {
+    fail Failure { exit_code: 3, message: "the output is incomplete: {e.text()}" }
+  }
+}
+
+fn Options.relief(self, columns: [Column]) -> Relief {
+  sun = Sun { azimuth: @sun_azimuth, altitude: @sun_altitude }
+  Relief { sun, cell_size: @cell_size, tallest: floors.tallest(columns) }
+}
+
+fn show_envelope(options: Options) {
   // It prints the heights or the floors of the lot that it read, and nothing else. That doesn't
   // count a picture that's saved to /dev/stdout.
   claim if succeeds {
@@ -124,19 +146,17 @@ fn run(options: Options) {
   claim before io.save(_, _) { lots.parse returned _ }
 
   // No file is replaced until it's been found not to be the plan.
-  claim before io.save(path, _) { Plan.is_in(file: path) returned false }
+  claim before io.save(path, _) { Input.is_in(file: path) returned false }
 
   claim never uses Stdout except [io.with_stdout]
   claim never uses files except [files.read, io.save]
 
-  plan = read_plan(options.plan)
+  plan = read_input("plan", options.plan)
   lot = plan.lot()
   columns = zoning.envelope(options.zoning(), lot)
   if options.out is some(out) {
-    sun = Sun { azimuth: options.sun_azimuth, altitude: options.sun_altitude }
-    lighting = Relief { sun, cell_size: options.cell_size, tallest: floors.tallest(columns) }
-    svg = picture.draw(Field(columns), columns, lot.sides, lighting)
-    save_picture(out.path(), plan, svg)
+    svg = picture.draw(Field(columns), columns, lot.sides, options.relief(columns))
+    save_picture(out.path(), [plan], svg)
   }
 
   report = if options.heights {
@@ -145,9 +165,24 @@ fn run(options: Options) {
     floors.report(floors.stack(columns, options.cell_size, options.floor_height))
   }
 
-  io.with_stdout(print => print(report)) catch e {
-    fail Failure { exit_code: 3, message: "the output is incomplete: {e.text()}" }
+  print_report(report)
+}
+
+fn check_design(options: Options, file: cli.File) {
+  plan = read_input("plan", options.plan)
+  proposal = read_input("design", file)
+  lot = plan.lot()
+  columns = proposal.design(lot).columns
+  if options.out is some(out) {
+    svg = picture.draw(Field(columns), columns, lot.sides, options.relief(columns))
+    save_picture(out.path(), [plan, proposal], svg)
   }
+
+  print_report(floors.report(floors.stack(columns, options.cell_size, options.floor_height)))
+}
+
+fn run(options: Options) {
+  if options.proposal is some(file) { check_design(options, file) } else { show_envelope(options) }
 }
 
 fn main() -> u8 {

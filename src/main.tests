@@ -341,3 +341,83 @@ test "a number that's out of range is refused by its option's name" with scenari
     }
   })
 }
+
+// The lot and the rules of the ticket that asked for --proposal.
+const block = " RRR\nI###I\nI###I\nI###I\nI###I\n SSS\n"
+const notched = "   RR\n II##I\nI####I\nI####I\n SSSS\n"
+const block_rules = "--street-wall 600 --street-slope 1.5 --cap 900"
+const low_design = "300,300,300\n".repeat(4)
+
+fn check(lot: Str, design: Str, options: Str) -> CommandResult {
+  scenarios.write_file("lot.txt", lot)
+  scenarios.write_file("design.csv", design)
+  run_command("lot.txt --proposal design.csv {options}")
+}
+
+test "a design's floors are printed in place of the envelope's" with scenarios {
+  with_tool(() => {
+    expect check(notched, "0,,299,1\n600,600,600,\n300,300,0,0", block_rules).stdout.lines()[..4]
+      == [
+        "floor  from cm  to cm  cells  area m²",
+        "    1        0    300      5     5.00",
+        "    2      300    600      3     3.00",
+        "total                      8     8.00",
+      ]
+  })
+}
+
+test "a wrong design exits with 1 and says where, and nothing is printed or saved" with scenarios {
+  with_tool(() => {
+    scenarios.write_file("a.svg", "old")
+    for (lot, design, message) in [
+      (
+        notched,
+        ",300,300,300\n300,300,300,300\n300,300,300,300\n",
+        "row 1, column 2 of the design is outside the lot, so it has to be empty or 0",
+      ),
+      (block, "300,300,300\n300,300,300\n300,300,300\n", "row 4 of the design is missing"),
+      (block, ",,\n,,\n,,\n,,\n,,\n", "row 5 of the design is beyond the lot"),
+      (block, ",,\n1;2;3\n", "row 2 of the design has 1 column, but the lot has 3"),
+      (
+        block,
+        ",,\n,,1.5\n",
+        "row 2, column 3 of the design: expected digits, up to 1000000 cm, or nothing",
+      ),
+    ] {
+      expect check(lot, design, "{block_rules} -o a.svg")
+        == CommandResult { exit_code: 1, stderr: "envelope: {message}\n" }
+      expect read_file("a.svg") == "old"
+    }
+  })
+}
+
+test "a design that isn't UTF-8 is refused by its place" with scenarios {
+  with_tool(() => {
+    scenarios.write_file("design.csv", concat([",,,\n,", [0xff], ",,\n"]))
+    refused = run_command("lot {rules} --proposal design.csv")
+    expect refused.exit_code == 1 and refused.stderr.contains("row 2, column 2 ")
+  })
+}
+
+test "a design that can't be read, or that comes with --heights, exits with 2" with scenarios {
+  with_tool(() => {
+    expect run_command("lot {rules} --proposal x -o a.svg")
+      == CommandResult { exit_code: 2, stderr: "envelope: \"x\": no such file or folder\n" }
+    refused = check(block, low_design, "{block_rules} --heights -o a.svg")
+    expect refused.exit_code == 2 and refused.stdout == "" and refused.stderr.contains("--heights")
+    expect read_file("a.svg") is none
+  })
+}
+
+test "a design's picture replaces neither the design nor the plan" with scenarios {
+  with_tool(() => {
+    for (out, name) in [("design.csv", "design"), ("lot.txt", "plan")] {
+      expect check(block, low_design, "{block_rules} -o {out}") == CommandResult {
+        exit_code: 2,
+        stderr: "envelope: the picture would replace the {name}\n",
+      }
+
+      expect read_file("design.csv") == low_design and read_file("lot.txt") == block
+    }
+  })
+}
