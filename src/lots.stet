@@ -15,11 +15,11 @@ pub type Coordinate = Int where 0 <= it <= max_plan_size
 pub data Cell { x: Coordinate, y: Coordinate }
 
 // A corner lot's streets may have planes of different slopes, so there are two marks for a street.
-pub table Kind | mark: Char {
-  street       | 'S'
-  wide_street  | 'W'
-  side         | 'I'
-  rear         | 'R'
+pub table Kind | mark: Char | words: Str {
+  street       | 'S'        | "street"
+  wide_street  | 'W'        | "wide street"
+  side         | 'I'        | "side"
+  rear         | 'R'        | "rear"
 }
 
 // A straight stretch of the lot line, in grid lines. Either its width or its height is zero, unless

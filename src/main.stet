@@ -8,6 +8,7 @@ import ./floors
 import ./lots
 import ./picture
 import ./relief { Altitude, Azimuth, Relief, Sun }
+import ./reviews
 import ./zoning { Centimeters, Column, Rule, Setback, Slope, Spacing, Zoning }
 
 // Finds the largest building that a lot's zoning allows, draws it, and prints each floor's area.
@@ -168,21 +169,31 @@ fn show_envelope(options: Options) {
   print_report(report)
 }
 
-fn check_design(options: Options, file: cli.File) {
+// Returns whether the design complies.
+fn check_design(options: Options, file: cli.File) -> Bool {
   plan = read_input("plan", options.plan)
   proposal = read_input("design", file)
   lot = plan.lot()
-  columns = proposal.design(lot).columns
+  design = proposal.design(lot)
+  review = reviews.review(options.zoning(), lot.sides, design, options.floor_height)
   if options.out is some(out) {
+    columns = design.columns
     svg = picture.draw(Field(columns), columns, lot.sides, options.relief(columns))
     save_picture(out.path(), [plan, proposal], svg)
   }
 
-  print_report(floors.report(floors.stack(columns, options.cell_size, options.floor_height)))
+  print_report(review.report(design))
+  review.complies()
 }
 
-fn run(options: Options) {
-  if options.proposal is some(file) { check_design(options, file) } else { show_envelope(options) }
+// Returns the exit code.
+fn run(options: Options) -> u8 {
+  if options.proposal is some(file) {
+    return if check_design(options, file) { 0 } else { 4 }
+  }
+
+  show_envelope(options)
+  0
 }
 
 fn main() -> u8 {
@@ -190,6 +201,4 @@ fn main() -> u8 {
   run(options) catch failure {
     return io.report(failure.exit_code, "envelope: {system.unquoted_line(failure.message)}")
   }
-
-  0
 }

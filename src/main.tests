@@ -421,3 +421,85 @@ test "a design's picture replaces neither the design nor the plan" with scenario
     }
   })
 }
+
+// The lines after the floor table.
+fn findings(printed: Str) -> List<Text> {
+  (_, some(rest)) = printed.cut_text("\n\n") else panic("the report has no empty line")
+  rest.lines().map(line => Text(line))
+}
+
+test "a cell counts under every limit that it breaks" with scenarios {
+  corner = " RRRR\nI####W\nI####W\nI####W\nI####W\n SSSS\n"
+  design = "0,301,0,0\n100,600,451,700\n0,500,300,0\n250,0,0,1000\n"
+  options = "--street-wall 300 --street-slope 2 --wide-slope 1 --side-slope 2.5 --rear-slope 0"
+    + " --cap 900 --street-setback 1 --side-setback 1"
+  stdout = """
+    floor  from cm  to cm  cells  area m²
+        1        0    300      7     7.00
+        2      300    600      3     3.00
+        3      600    900      1     1.00
+    total                     11    11.00
+
+    breaks cap on 1 cell, by up to 100 cm (row 4, column 4)
+    breaks street setback on 2 cells, by up to 1000 cm (row 4, column 4)
+    breaks street plane on 3 cells, by up to 200 cm (row 2, column 4)
+    breaks wide street setback on 2 cells, by up to 1000 cm (row 4, column 4)
+    breaks wide street plane on 3 cells, by up to 200 cm (row 2, column 2)
+    breaks side setback on 2 cells, by up to 250 cm (row 4, column 1)
+    breaks side plane on 4 cells, by up to 300 cm (row 2, column 2)
+    breaks rear plane on 6 cells, by up to 700 cm (row 4, column 4)
+    does not comply
+
+    """
+  with_tool(() => {
+    expect check(corner, design, options) == CommandResult { exit_code: 4, stdout }
+  })
+}
+
+test "a plane that starts at the ground isn't taken for a setback" with scenarios {
+  options = "--street-wall 0 --street-slope 1 --cap 900 --street-setback 1"
+  with_tool(() => {
+    expect findings(check(block, ",,\n,,\n,7,\n,,5\n", options).stdout).last_items(3) == [
+      "breaks street setback on 1 cell, by up to 5 cm (row 4, column 3)",
+      "breaks street plane on 1 cell, by up to 7 cm (row 3, column 2)",
+      "does not comply",
+    ]
+  })
+}
+
+test "a large count of cells has no commas" with scenarios {
+  long = " {"R".repeat(1000)}\nI{"#".repeat(1000)}I\n {"S".repeat(1000)}"
+  with_tool(() => {
+    expect findings(check(long, "2000,".repeat(999) + "2000", block_rules).stdout)
+      .has("breaks cap on 1000 cells, by up to 1100 cm (row 1, column 1)")
+  })
+}
+
+test "what --heights prints complies, and a centimeter more on any one cell doesn't" (
+  seed: u16,
+  pick: u16,
+) with scenarios {
+  case = Case(seed)
+  with_tool(() => {
+    envelope = run_command("{case.options()} --heights", input: case.plan()).stdout
+    expect check(case.plan(), envelope, case.options()).exit_code == 0
+
+    var heights = case.heights()
+    cell = heights.keys()[Int(pick) % heights.size]
+    heights[cell] += 1
+    expect check(case.plan(), model_csv(heights), case.options()).exit_code == 4
+  })
+}
+
+test "any design gets a plain model's report" (seed: u16, design_seed: u16) with scenarios {
+  case = Case(seed)
+  design = case.design(design_seed)
+  broken = case.breaches(design)
+  verdict: Text = if broken.is_empty() { "complies" } else { "does not comply" }
+  with_tool(() => {
+    checked = check(case.plan(), model_csv(design), case.options())
+    expect checked.stdout.lines().map(line => line.words().list().join(" "))
+      == model_table(case, design.values()) + [""] + broken + [verdict]
+    expect checked.exit_code == if broken.is_empty() { 0 } else { 4 }
+  })
+}

@@ -115,26 +115,30 @@ pub fn distance(rows: [List<u8>], x: Int, y: Int, letter: u8) -> Int? {
   F64(try squares.min()).sqrt().floor().to_int()
 }
 
-fn Case.height(self, x: Int, y: Int) -> Int {
-  rules: [(Int, Int?); 4] = [
-    (@street_setback, @street_slope),
-    (@street_setback, @wide_slope else @street_slope),
-    (@side_setback, @side_slope),
-    (@rear_setback, @rear_slope),
+// The limits that apply to a cell, by their names.
+pub fn Case.limits(self, x: Int, y: Int) -> Map<Text, Int> {
+  rules: [(Str, Int, Int?); 4] = [
+    ("street", @street_setback, @street_slope),
+    ("wide street", @street_setback, @wide_slope else @street_slope),
+    ("side", @side_setback, @side_slope),
+    ("rear", @rear_setback, @rear_slope),
   ]
 
-  var limits: List<Int> = [@cap]
-  for at, (setback, slope) in rules {
+  var limits = Map<Text, Int>()
+  limits["cap"] = @cap
+  for at, (kind, setback, slope) in rules {
     cells = distance(@rows, x, y, letters[at]) else continue
     if cells < setback {
-      limits.push(0)
+      limits["{kind} setback"] = 0
     } else if slope is some(rise) {
-      limits.push(@street_wall + (cells - setback) * @cell_size * rise / 1000)
+      limits["{kind} plane"] = @street_wall + (cells - setback) * @cell_size * rise / 1000
     }
   }
 
-  limits.sorted()[0]
+  limits
 }
+
+fn Case.height(self, x: Int, y: Int) -> Int { @limits(x, y).values().sorted()[0] }
 
 // The plan's first column and first line that have a cell.
 pub fn Case.corner(self) -> (Int, Int) {
@@ -156,8 +160,56 @@ pub fn Case.heights(self) -> Map<(Int, Int), Int> {
   heights
 }
 
+// A design for the lot, by the same places. Its cells are empty, low or just at their limit, and
+// then none, a few or many of them are raised. Round heights make ties.
+pub fn Case.design(self, seed: u16) -> Map<(Int, Int), Int> {
+  var rng = random.new(seed), design = Map<(Int, Int), Int>()
+  raised = [0.0, 0.01, 0.5][rng.below(3)]
+  for cell, allowed in @heights() {
+    design[cell] = if rng.chance(raised) {
+      [allowed + 1, allowed + 100, 3000][rng.below(3)]
+    } else {
+      [0, rng.between(0, allowed), allowed][rng.below(3)]
+    }
+  }
+
+  design
+}
+
+// The report's lines on the heights that a design breaks.
+pub fn Case.breaches(self, design: Map<(Int, Int), Int>) -> List<Text> {
+  (left, top) = @corner()
+  var over = Map<Text, List<(Int, Int, Int)>>()
+  for (x, y), height in design {
+    for name, limit in @limits(left + x, top + y) {
+      if height > limit {
+        over.get_or_insert(name, []).push((limit - height, y + 1, x + 1))
+      }
+    }
+  }
+
+  var names: List<Text> = ["cap"]
+  for kind in ["street", "wide street", "side", "rear"] {
+    names.extend(["{kind} setback", "{kind} plane"])
+  }
+
+  names.filter_map(name => {
+    cells = try over.get(name)
+    (room, row, column) = cells.sorted()[0]
+    count = if cells.size == 1 { "1 cell" } else { "{cells.size} cells" }
+    "breaks {name} on {count}, by up to {-room} cm (row {row}, column {column})"
+  })
+}
+
 // Flat or empty envelopes would let the tests that use these cases pass without trying much.
 test "most cases have a roof with several heights" {
   cases = List.filled_by(40, seed => Case(u16(seed)))
   expect cases.count(case => Set.of(case.heights().values()).size >= 4) > 20
+}
+
+test "some designs comply, and between them the others break every limit" {
+  reports = List.filled_by(40, seed => Case(u16(seed)).breaches(Case(u16(seed)).design(u16(seed))))
+  expect 5 < reports.count(lines => lines.is_empty()) < 35
+  expect Set.of(reports.flat_map(lines => lines.map(line => Text(line.cut_text(" on ").0)))).size
+    == 9
 }

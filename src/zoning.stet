@@ -1,5 +1,5 @@
 // The zoning rules, and the greatest height that they allow on each cell.
-part clusters, guarantees
+part breaches, clusters, guarantees
 
 import ./drawing { Edge, are_sides_of, covers, is_marked, is_straight }
 import ./lots { Cell, Coordinate, Kind, Lot, Side }

@@ -18,3 +18,17 @@ tall="--street-wall 100000 --street-slope 3 --cap 100000 --floor-height 1"
 { "$PROGRAM" lot $tall 2> err || echo $? > code; } | head -n 1 > out
 test "$(cat code)" = 141
 test ! -s err
+
+# A report that's lost exits with 3, whatever its verdict.
+for case in "600 0" "601 4"; do
+  set -- $case
+  printf '0,0\n0,%s\n' "$1" > design
+  code=0
+  "$PROGRAM" lot $rules --proposal design > out || code=$?
+  test "$code" = "$2"
+
+  code=0
+  "$PROGRAM" lot $rules --proposal design > /dev/full 2> err || code=$?
+  test "$code" = 3
+  grep -q 'the output is incomplete' err
+done
