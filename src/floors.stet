@@ -84,7 +84,7 @@ spec fn is_square_meters(text: [u8], area: Int) -> Bool {
 }
 
 // Writes square centimeters as square meters, exactly, with two decimals or the four that it needs.
-fn square_meters(area: i128) -> Text {
+pub fn square_meters(area: i128) -> Text {
   claim is_square_meters(result.bytes, area)
 
   "{area / 10_000}.{Int(area % 10_000).zero_pad(4).trim_suffix("00")}"

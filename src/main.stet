@@ -8,7 +8,7 @@ import ./floors
 import ./lots
 import ./picture
 import ./relief { Altitude, Azimuth, Relief, Sun }
-import ./reviews
+import ./reviews { Density, Percent, Ratio }
 import ./zoning { Centimeters, Column, Rule, Setback, Slope, Spacing, Zoning }
 
 // Finds the largest building that a lot's zoning allows, draws it, and prints each floor's area.
@@ -32,7 +32,12 @@ data Options {
   sun_altitude: Altitude = 45,  // degrees above the horizon
   heights: Bool,                // print each cell's height as CSV, in place of the floors
   proposal: cli.File?,          // a design to check, in the layout that --heights prints
-} where proposal is none or not heights, "--heights can't be used with --proposal"
+  far: Ratio?,                  // the most floor area that the design may have, over the lot's area
+  coverage: Percent?,           // the most of the lot that the design may build on
+}
+  where proposal is none or not heights, "--heights can't be used with --proposal",
+    proposal is not none or far is none, "--far needs --proposal",
+    proposal is not none or coverage is none, "--coverage needs --proposal"
 
 Options is cli.Cli {
   plan as "PLAN"
@@ -48,6 +53,8 @@ Options is cli.Cli {
   sun_azimuth as "--sun-azimuth DEG"
   sun_altitude as "--sun-altitude DEG"
   proposal as "--proposal FILE"
+  far as "--far RATIO"
+  coverage as "--coverage PERCENT"
 }
 
 fn Options.zoning(self) -> Zoning {
@@ -175,14 +182,15 @@ fn check_design(options: Options, file: cli.File) -> Bool {
   proposal = read_input("design", file)
   lot = plan.lot()
   design = proposal.design(lot)
-  review = reviews.review(options.zoning(), lot.sides, design, options.floor_height)
+  density = Density { floor_area_ratio: options.far, coverage: options.coverage }
+  review = reviews.review(options.zoning(), density, lot.sides, design, options.floor_height)
   if options.out is some(out) {
     columns = design.columns
     svg = picture.draw(Field(columns), columns, lot.sides, options.relief(columns))
     save_picture(out.path(), [plan, proposal], svg)
   }
 
-  print_report(review.report(design))
+  print_report(review.report(design, options.cell_size))
   review.complies()
 }
 

@@ -440,6 +440,9 @@ test "a cell counts under every limit that it breaks" with scenarios {
         3      600    900      1     1.00
     total                     11    11.00
 
+    lot area: 16.00 m²
+    floor area ratio: 0.688
+    coverage: 56.3%
     breaks cap on 1 cell, by up to 100 cm (row 4, column 4)
     breaks street setback on 2 cells, by up to 1000 cm (row 4, column 4)
     breaks street plane on 3 cells, by up to 200 cm (row 2, column 4)
@@ -491,15 +494,182 @@ test "what --heights prints complies, and a centimeter more on any one cell does
   })
 }
 
-test "any design gets a plain model's report" (seed: u16, design_seed: u16) with scenarios {
+// Counts up to the least thousandths of the lot's cells that hold this many.
+fn model_share(cells: Int, lot_cells: Int) -> Int {
+  var share = 0
+  while share * lot_cells < cells * 1000 { share += 1 }
+  share
+}
+
+// Takes cells away until what's left is within the limit.
+fn model_excess(cells: Int, lot_cells: Int, limit: Int) -> Int {
+  var left = cells
+  while left * 1000 > limit * lot_cells { left -= 1 }
+  cells - left
+}
+
+fn as_ratio(thousandths: Int) -> Text { (F64(thousandths) / 1000).to_fixed(3) }
+
+fn as_percent(thousandths: Int) -> Text { (F64(thousandths) / 10).to_fixed(1) }
+
+// How many thousandths below the design's own share a limit is.
+type Shortfall = Int where -2 <= it <= 40
+
+test "any design under any limits gets a plain model's report" (
+  seed: u16,
+  design_seed: u16,
+  ratio_short: Shortfall?,
+  coverage_short: Shortfall?,
+) with scenarios {
   case = Case(seed)
   design = case.design(design_seed)
-  broken = case.breaches(design)
+  floor_cells = design.values().sum(height => height / case.floor_height)
+  built_cells = design.values().count(height => height > 0)
+  (ratio, coverage) = (model_share(floor_cells, design.size), model_share(built_cells, design.size))
+
+  var options = case.options(), broken = case.breaches(design)
+  if ratio_short is some(short) {
+    limit = max(ratio - short, 0)
+    options += " --far {as_ratio(limit)}"
+    excess = model_excess(floor_cells, design.size, limit)
+    if excess > 0 {
+      broken.push("breaks floor area ratio by {model_area(excess, case.cell_size)} m²")
+    }
+  }
+
+  if coverage_short is some(short) {
+    limit = (coverage - short).clamp(0, 1000)
+    options += " --coverage {as_percent(limit)}"
+    excess = model_excess(built_cells, design.size, limit)
+    if excess > 0 {
+      broken.push("breaks coverage by {model_area(excess, case.cell_size)} m²")
+    }
+  }
+
+  measures: List<Text> = [
+    "",
+    "lot area: {model_area(design.size, case.cell_size)} m²",
+    "floor area ratio: {as_ratio(ratio)}",
+    "coverage: {as_percent(coverage)}%",
+  ]
   verdict: Text = if broken.is_empty() { "complies" } else { "does not comply" }
   with_tool(() => {
-    checked = check(case.plan(), model_csv(design), case.options())
+    checked = check(case.plan(), model_csv(design), options)
     expect checked.stdout.lines().map(line => line.words().list().join(" "))
-      == model_table(case, design.values()) + [""] + broken + [verdict]
+      == model_table(case, design.values()) + measures + broken + [verdict]
     expect checked.exit_code == if broken.is_empty() { 0 } else { 4 }
+  })
+}
+
+test "a design that meets every limit exactly complies" with scenarios {
+  design = "0,0,0\n900,900,900\n750,750,750\n600,600,600\n"
+  options = "{block_rules} --rear-setback 1 --far 1.75 --coverage 75"
+  stdout = """
+    floor  from cm  to cm  cells  area m²
+        1        0    300      9     9.00
+        2      300    600      9     9.00
+        3      600    900      3     3.00
+    total                     21    21.00
+
+    lot area: 12.00 m²
+    floor area ratio: 1.750
+    coverage: 75.0%
+    complies
+
+    """
+  with_tool(() => {
+    expect check(block, design, options) == CommandResult { stdout }
+  })
+}
+
+test "the ratio and the coverage are listed after the heights" with scenarios {
+  design = "900,1000,900\n900,600,600\n600,,0\n900,900,600\n"
+  options = "{block_rules} --far 2 --coverage 75 -o map.svg"
+  stdout = """
+    floor  from cm  to cm  cells  area m²
+        1        0    300     10    10.00
+        2      300    600     10    10.00
+        3      600    900      6     6.00
+    total                     26    26.00
+
+    lot area: 12.00 m²
+    floor area ratio: 2.167
+    coverage: 83.4%
+    breaks cap on 1 cell, by up to 100 cm (row 1, column 2)
+    breaks street plane on 2 cells, by up to 300 cm (row 4, column 1)
+    breaks floor area ratio by 2.00 m²
+    breaks coverage by 1.00 m²
+    does not comply
+
+    """
+  with_tool(() => {
+    expect check(block, design, options) == CommandResult { exit_code: 4, stdout }
+  })
+}
+
+test "a cell that's too low for a floor still covers the ground" with scenarios {
+  design = "\u{feff}0,,299,1\r\n600,600,600,\r\n300,300,0,0"
+  options = "{block_rules} --cell-size 35 --far 0.799 --coverage 69.9"
+  stdout = """
+    floor  from cm  to cm  cells  area m²
+        1        0    300      5   0.6125
+        2      300    600      3   0.3675
+    total                      8     0.98
+
+    lot area: 1.2250 m²
+    floor area ratio: 0.800
+    coverage: 70.0%
+    breaks floor area ratio by 0.1225 m²
+    breaks coverage by 0.1225 m²
+    does not comply
+
+    """
+  with_tool(() => {
+    expect check(notched, design, options) == CommandResult { exit_code: 4, stdout }
+  })
+}
+
+test "an empty design meets limits of 0" with scenarios {
+  design = ",,,\n,,,\n,,,\n"
+  options = "{block_rules} --far 0 --coverage 0"
+  stdout = """
+    floor  from cm  to cm  cells  area m²
+    total                      0     0.00
+
+    lot area: 10.00 m²
+    floor area ratio: 0.000
+    coverage: 0.0%
+    complies
+
+    """
+  with_tool(() => {
+    expect check(notched, design, options) == CommandResult { stdout }
+  })
+}
+
+test "a ratio or a coverage needs a design, and has to be in range" with scenarios {
+  with_tool(() => {
+    for option in ["--far", "--coverage"] {
+      expect run_command("lot {rules} {option} 0 -o a.svg") == CommandResult {
+        exit_code: 2,
+        stderr: "envelope: {option} needs --proposal (see --help)\n",
+      }
+
+      expect read_file("a.svg") is none
+    }
+
+    for (option, value) in [
+      ("--far", "-0.001"),
+      ("--far", "1000.001"),
+      ("--far", "1.0005"),
+      ("--coverage", "-0.1"),
+      ("--coverage", "100.1"),
+      ("--coverage", "75.05"),
+    ] {
+      refused = check(block, low_design, "{block_rules} {option} {value}")
+      expect refused.exit_code == 2 and refused.stdout == "" and refused.stderr.contains(option)
+    }
+
+    expect check(block, low_design, "{block_rules} --far 1000 --coverage 100").exit_code == 0
   })
 }
