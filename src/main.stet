@@ -186,7 +186,9 @@ fn check_design(options: Options, file: cli.File) -> Bool {
   review = reviews.review(options.zoning(), density, lot.sides, design, options.floor_height)
   if options.out is some(out) {
     columns = design.columns
-    svg = picture.draw(Field(columns), columns, lot.sides, options.relief(columns))
+    envelope = zoning.envelope(options.zoning(), lot)
+    judged = picture.Proposal { envelope, complies: review.complies() }
+    svg = picture.draw(Field(columns), columns, lot.sides, options.relief(columns), judged)
     save_picture(out.path(), [plan, proposal], svg)
   }
 

@@ -673,3 +673,82 @@ test "a ratio or a coverage needs a design, and has to be in range" with scenari
     expect check(block, low_design, "{block_rules} --far 1000 --coverage 100").exit_code == 0
   })
 }
+
+fn save_design(case: Case, design: Map<(Int, Int), Int>, azimuth: Int, altitude: Int) -> SavedMap {
+  sun = "--sun-azimuth {azimuth} --sun-altitude {altitude}"
+  expect check(case.plan(), model_csv(design), "{case.options()} {sun} -o map.svg")
+    == check(case.plan(), model_csv(design), case.options())
+  SavedMap(read_file("map.svg") else panic("the picture wasn't saved"))
+}
+
+test "a design's picture has a plain model's colors, and marks just the cells that are too high" (
+  seed: u16,
+  design_seed: u16,
+  azimuth: Bearing,
+  altitude: Elevation,
+) with scenarios {
+  case = Case(seed)
+  (allowed, design) = (case.heights(), case.design(design_seed))
+  too_high = Set.of(design.filter((cell, height) => height > allowed[cell]).keys())
+  var outline = Set<(Int, Int, Bool)>()
+  for (x, y) in too_high {
+    for (dx, dy) in [(0, -1), (1, 0), (0, 1), (-1, 0)] {
+      if not too_high.has((x + dx, y + dy)) {
+        outline.add((x + max(dx, 0), y + max(dy, 0), dx == 0))
+      }
+    }
+  }
+
+  with_tool(() => {
+    map = save_design(case, design, azimuth, altitude)
+    expect map.marked() == too_high and map.mark_outline() == outline
+
+    scene = Scene {
+      heights: design,
+      cell_size: case.cell_size,
+      azimuth,
+      altitude,
+      ramp: map.ramp(),
+    }
+
+    fills = map.fills()
+    expect Set.of(fills.keys()) == Set.of(design.keys())
+    for (x, y), fill in fills {
+      if design[(x, y)] == 0 {
+        expect fill == map.key("Not built on")
+      } else {
+        for channel, exact in scene.roof(x, y) { expect (F64(fill[channel]) - exact).abs() < 0.51 }
+      }
+    }
+  })
+}
+
+test "a design's legend speaks of the design, and gives the whole verdict" with scenarios {
+  with_tool(() => {
+    for (design, limits, verdict, key) in [
+      (low_design, "", "Complies", "3 m"),
+      (low_design, "--far 0.999", "Does not comply", "Proposed height"),
+      (low_design, "--coverage 99.9", "Does not comply", "Proposed height"),
+      (",,\n,,\n,,\n,,1200\n", "", "Does not comply", "12 m"),
+      (",,\n,,\n,,\n,,\n", "", "Complies", "Nothing is proposed"),
+    ] {
+      _ = check(block, design, "{block_rules} {limits} -o a.svg")
+      svg = read_file("a.svg") else ""
+      words = SavedMap(svg).labels().map(((label, _)) => label)
+      expect svg.contains("<title>Proposed building</title>")
+      expect words[..2] == ["Proposed building", verdict]
+      expect words.has(key) and words.has("Above allowed height")
+      for untrue in ["Zoning envelope", "Allowed height", "Kept clear", "Nothing may be built"] {
+        expect not svg.contains(untrue)
+      }
+    }
+  })
+}
+
+test "a design's picture is saved whole or not at all, and one that can't be exits with 3"
+    with scenarios {
+  with_tool(() => {
+    expect check(block, low_design, "{block_rules} --far 0 -o nowhere/a.svg").exit_code == 3
+    check_all_or_nothing("lot.txt {block_rules} --proposal design.csv -o a.svg")
+  })
+}

@@ -1,5 +1,5 @@
-// Draws the hillshaded envelope as an SVG map with a legend. On the map, a cell is one unit wide,
-// and the lot's top left corner is at 0, 0.
+// Draws the hillshaded envelope, or a design, as an SVG map with a legend. On the map, a cell is
+// one unit wide, and the lot's top left corner is at 0, 0.
 import markup
 import shading { Rgb, Vec2, vec2 }
 import ./fields { Field }
@@ -13,6 +13,16 @@ const ink = "#2b2f38"
 const shadow_color = "#27325c"
 const shadow_opacity = 0.24
 const yard_color = "#dbe3c9"
+const mark_color = "#c800b4"
+const mark_opacity = 0.8
+
+// What a design is judged against, and the verdict. The envelope has the same cells as the design.
+pub data Proposal { envelope: [Column], complies: Bool }
+
+table Subject | title: Str          | heights: Str      | no_heights: Str        | yard: Str {
+  envelope    | "Zoning envelope"   | "Allowed height"  | "Nothing may be built" | "Kept clear"
+  design      | "Proposed building" | "Proposed height" | "Nothing is proposed"  | "Not built on"
+}
 
 table side_style(kind: Kind) -> (Str, Str) {
   :street      => ("Street", "#59606e")
@@ -118,6 +128,36 @@ fn walls(field: Field, columns: [Column]) -> List<Text> {
   pieces
 }
 
+// The design, with only the cells that are above their allowed height left standing.
+fn too_high(design: [Column], envelope: [Column]) -> List<Column> {
+  List.filled_by(design.size, at => {
+    column = design[at]
+    if column.height > envelope[at].height { column } else { Column { ..column, height: 0 } }
+  })
+}
+
+// Thin stripes, which are as far apart on the screen however small the cells are.
+fn hatching(id: Str, pixel: F32) -> Html {
+  """
+    <pattern id="{id}" width="7" height="7" patternUnits="userSpaceOnUse" patternTransform="rotate(45) scale({pixel})"><path d="M0 0h2v7h-2z" fill="{mark_color}"/></pattern>
+    """
+}
+
+// Hatches the built cells. They're outlined too, since a small one can fall between two stripes.
+fn marks(columns: [Column], frame: Frame) -> Html {
+  field = Field(columns)
+  blocks = runs(field, columns, column => column.height > 0)
+    .filter(run => run.value)
+    .map(run => "M{run.x} {run.y}h{run.width}v1h{-run.width}z")
+  """
+    {hatching("hatch", frame.size / F32(map_pixels))}
+    <g opacity="{mark_opacity}" shape-rendering="crispEdges">
+    <g fill="url(#hatch)">{paths(blocks)}</g>
+    <g stroke="{mark_color}" stroke-width="2" stroke-linecap="square">{paths(walls(field, columns))}</g>
+    </g>
+    """
+}
+
 fn lot_line(field: Field, side: Side) -> Html {
   (_, color) = side_style(side.kind)
   path = "M{side.left - field.left} {side.top - field.top}h{side.right - side.left}v{side.bottom - side.top}"
@@ -139,30 +179,38 @@ fn frame_around(field: Field, relief: Relief) -> Frame {
 
 fn label(x: Int, y: Int, text: Str) -> Html { "<text x='{x}' y='{y}'>{text}</text>" }
 
-fn height_key(tallest: Int) -> Html {
-  if tallest == 0 { return label(0, 12, "Nothing may be built") }
+fn height_key(tallest: Int, subject: Subject) -> Html {
+  if tallest == 0 { return label(0, 12, subject.no_heights) }
   var stops = List<Html>()
   for at, color in ramp {
     stops.push("<stop offset='{at * 100 / (ramp.size - 1)}%' stop-color='{css(color)}'/>")
   }
 
-  marks = [0, 1, 2, 3, 4].map(
+  ticks = [0, 1, 2, 3, 4].map(
     quarter => label(32, 215 - 45 * quarter, meters(tallest * quarter / 4 * 10))
   )
   """
     <linearGradient id="ramp" x1="0" y1="1" x2="0" y2="0">{stops}</linearGradient>
-    {label(0, 12, "Allowed height")}<rect y="30" width="22" height="180" fill="url(#ramp)"/>{marks}
+    {label(0, 12, subject.heights)}<rect y="30" width="22" height="180" fill="url(#ramp)"/>{ticks}
     """
 }
 
-fn ground_key(sides: [Side]) -> List<Html> {
+fn ground_key(sides: [Side], subject: Subject) -> List<Html> {
   var rows: List<Html> = [
-    "<rect width='22' height='14' fill='{yard_color}'/>{label(32, 12, "Kept clear")}",
+    "<rect width='22' height='14' fill='{yard_color}'/>{label(32, 12, subject.yard)}",
     """
       <rect y="24" width="22" height="14" fill="{shadow_color}" opacity="{shadow_opacity}"/>
       {label(32, 36, "Ground shadow")}
       """,
   ]
+  if subject is :design {
+    rows.push("""
+      {hatching("key-hatch", 1)}
+      <rect y="48" width="22" height="14" fill="url(#key-hatch)" stroke="{mark_color}" stroke-width="2" opacity="{mark_opacity}"/>
+      {label(32, 60, "Above allowed height")}
+      """)
+  }
+
   for kind in Kind.all {
     if not sides.any(side => side.kind == kind) { continue }
     (name, color) = side_style(kind)
@@ -200,28 +248,55 @@ fn scale_bar(frame: Frame, cell_size: Int) -> Html {
   "<rect width='{pixels}' height='4'/>{label(0, 22, meters(length))}"
 }
 
-pub fn draw(field: Field, columns: [Column], sides: [Side], relief: Relief) -> Text {
+fn verdict(complies: Bool) -> Html {
+  (words, color) = if complies { ("Complies", ink) } else { ("Does not comply", mark_color) }
+  """
+    <text x="24" y="63" font-weight="bold" fill="{color}">{words}</text>
+    """
+}
+
+// The columns are a design's if there's a proposal, and otherwise the envelope's.
+pub fn draw(
+  field: Field,
+  columns: [Column],
+  sides: [Side],
+  relief: Relief,
+  proposal: Proposal? = none,
+) -> Text {
   frame = frame_around(field, relief)
+  var subject = Subject.envelope, subtitle: Html = "", roof_marks: Html = ""
+  if proposal is some(judged) {
+    subject = :design
+    subtitle = verdict(judged.complies)
+    roof_marks = marks(too_high(columns, judged.envelope), frame)
+  }
+
+  // Where the legend's parts begin. A design's has more to fit in.
+  (heights_y, ground_y, compass_y, scale_y) = match subject {
+    :envelope => (68, 312, 510, 660)
+    :design => (78, 310, 544, 674)
+  }
+
   levels = runs(field, columns, column => column.height)
   view = "{frame.corner.x} {frame.corner.y} {frame.size} {frame.size}"
   picture: Html = """
     <svg xmlns="http://www.w3.org/2000/svg" width="940" height="{map_pixels}" viewBox="0 0 940 {map_pixels}">
-    <title>Zoning envelope</title>
+    <title>{subject.title}</title>
     <rect width="100%" height="100%" fill="{paper}"/>
     <svg width="{map_pixels}" height="{map_pixels}" viewBox="{view}">
     <g shape-rendering="crispEdges">{yards(levels)}</g>
     <g fill="{shadow_color}" opacity="{shadow_opacity}" shape-rendering="crispEdges">{paths(ground_shadow(levels, relief, frame))}</g>
     <g shape-rendering="crispEdges">{roofs(field, columns, relief)}</g>
     <g stroke="{ink}" shape-rendering="crispEdges">{paths(walls(field, columns))}</g>
-    <g stroke-width="4" stroke-linecap="round">{sides.map(side => lot_line(field, side))}</g>
+    <g stroke-width="4" stroke-linecap="round">{sides.map(side => lot_line(field, side))}</g>{roof_marks}
     </svg>
     <g transform="translate({map_pixels} 0)" font-family="sans-serif" font-size="14" fill="{ink}">
     <rect width="220" height="100%" fill="#fff"/>
-    <text x="24" y="42" font-size="18" font-weight="bold">Zoning envelope</text>
-    <g transform="translate(24 68)">{height_key(relief.tallest)}</g>
-    <g transform="translate(24 312)">{ground_key(sides)}</g>
-    <g transform="translate(24 510)">{compass(relief.sun)}</g>
-    <g transform="translate(24 660)">{scale_bar(frame, relief.cell_size)}</g>
+    <text x="24" y="42" font-size="18" font-weight="bold">{subject.title}</text>{subtitle}
+    <g transform="translate(24 {heights_y})">{height_key(relief.tallest, subject)}</g>
+    <g transform="translate(24 {ground_y})">{ground_key(sides, subject)}</g>
+    <g transform="translate(24 {compass_y})">{compass(relief.sun)}</g>
+    <g transform="translate(24 {scale_y})">{scale_bar(frame, relief.cell_size)}</g>
     </g>
     </svg>
 

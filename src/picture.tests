@@ -75,7 +75,7 @@ test "the map has room for a short shadow, wherever it falls" {
 }
 
 test "the key's heights rise with its colors, from the bottom to the top" {
-  key = height_key(1200).into_text()
+  key = height_key(1200, :envelope).into_text()
   expect key.contains(`x1="0" y1="1" x2="0" y2="0"`)
   expect key.contains("<stop offset='0%' stop-color='{css(ramp[0])}'/>")
   expect key.contains("<stop offset='100%' stop-color='{css(ramp[4])}'/>")
@@ -104,7 +104,9 @@ test "all of the legend fits in the picture, for a lot of any size under any sun
   room = 196.0
   columns = [0, each(1, 999_999)].map(x => Column { cell: Cell { x, y: 0 }, height })
   sides = Kind.all.map(kind => Side { kind, left: 0, top: 0, right: 0, bottom: 1 })
-  map = SavedMap(draw(Field(columns), columns, sides, Relief { sun, cell_size, tallest: height }))
+  relief = Relief { sun, cell_size, tallest: height }
+  proposal = if each(false, true) { Proposal { envelope: columns, complies: false } } else { none }
+  map = SavedMap(draw(Field(columns), columns, sides, relief, proposal))
   for (words, x) in map.labels() { expect F64(x) + 7.5 * F64(words.char_count()) <= room }
 
   (pixels, meters) = map.scale_bar()

@@ -135,3 +135,32 @@ pub fn SavedMap.scale_bar(self) -> (F64, F64) {
     number(between(labels[labels.size - 1], ">", " m")),
   )
 }
+
+// The paths in the map's group that begins with this tag.
+fn SavedMap.group(self, start: Str) -> List<Text> {
+  tags(between(@drawing(), start, "</g>"), "path")
+}
+
+// The cells that are hatched.
+pub fn SavedMap.marked(self) -> Set<(Int, Int)> {
+  var cells = Set<(Int, Int)>()
+  for piece in @group(`<g fill="url(#hatch)"`).flat_map(tag => pieces(tag)) {
+    [x, y, width, 1, _] = piece.map(length => whole("{length}")) else panic("a mark is a row")
+    for at in 0..width { cells.add((x + at, y)) }
+  }
+
+  cells
+}
+
+// The edges in the outline of the marks, by their first points and whether they run east.
+pub fn SavedMap.mark_outline(self) -> Set<(Int, Int, Bool)> {
+  var edges = Set<(Int, Int, Bool)>()
+  for tag in @group(`stroke-linecap="square"`) {
+    for piece in attribute(tag, "d").split('M').filter(piece => not piece.is_empty()) {
+      numbers = piece.split_in(separators).map(word => whole(word))
+      edges.add((numbers[0], numbers[1], piece.contains("h")))
+    }
+  }
+
+  edges
+}

@@ -24,6 +24,9 @@ sh -e commands > printed
 diff expected printed
 test "$(tail -n 1 tmp/corner.svg)" = "</svg>"
 
+# It's the same picture, to the byte, as before there were designs.
+test "$(cksum < tmp/corner.svg)" = "432752085 21494"
+
 # The small plan has two rows of four cells, and its streets are to the south and the east.
 block_after "## The plan" | tmp/main --street-wall 600 --street-slope 1 --cap 900 --heights > printed
 printf '700,700,700,600\n600,600,600,600\n' | diff - printed
