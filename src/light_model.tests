@@ -62,3 +62,22 @@ pub fn Scene.roof(self, x: Int, y: Int) -> List<F64> {
     to_channel(tint * (sun + sky))
   })
 }
+
+// Whether a point on the ground is under a built cell, or the ray from it to the sun meets one.
+// Each cell is first widened by `slack` on all sides.
+pub fn Scene.hides(self, x: F64, y: F64, slack: F64) -> Bool {
+  (sun_x, sun_y) = toward_sun(@azimuth)
+  @heights.any(((u, v), height) => {
+    if height == 0 { return false }
+
+    // How far along the ground the ray is when it enters the block, and when it leaves.
+    var enters = 0.0, leaves = F64(height) / F64(@cell_size) / F64(@altitude).to_radians().tan()
+    for (start, step, low) in [(x, sun_x, F64(u)), (y, sun_y, F64(v))] {
+      (a, b) = ((low - slack - start) / step, (low + 1 + slack - start) / step)
+      enters = max(enters, min(a, b))
+      leaves = min(leaves, max(a, b))
+    }
+
+    enters <= leaves
+  })
+}

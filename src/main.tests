@@ -1,4 +1,5 @@
 // These tests run the real main on a simulated machine.
+import random
 import server/scenarios { CommandResult, check_all_or_nothing, read_file, run_command }
 import ./light_model { Scene, toward_sun }
 import ./model { Case }
@@ -750,5 +751,49 @@ test "a design's picture is saved whole or not at all, and one that can't be exi
   with_tool(() => {
     expect check(block, low_design, "{block_rules} --far 0 -o nowhere/a.svg").exit_code == 3
     check_all_or_nothing("lot.txt {block_rules} --proposal design.csv -o a.svg")
+  })
+}
+
+test "the second color is on the ground that the design shades and the envelope wouldn't" (
+  seed: u16,
+  design_seed: u16,
+  azimuth: Bearing,
+  altitude: Elevation,
+) with scenarios {
+  case = Case(seed)
+  design = case.design(design_seed)
+  built = Scene { heights: design, cell_size: case.cell_size, azimuth, altitude, ramp: [] }
+  allowed = Scene { ..built, heights: case.heights() }
+  with_tool(() => {
+    map = save_design(case, design, azimuth, altitude)
+    view = map.view()
+    var rng = random.new(seed)
+    points = List.filled_by(200, _ => {
+      (view.left + rng.float() * view.size, view.top + rng.float() * view.size)
+    })
+
+    // Shadows are saved to a hundredth of a cell, so a point that near an edge can go either way.
+    for at, is_colored in map.in_extra_shadow(points) {
+      (x, y) = points[at]
+      slack = if is_colored { 0.01 } else { -0.01 }
+      expect is_colored == (built.hides(x, y, slack) and not allowed.hides(x, y, -slack))
+    }
+
+    shaded = design.filter((_, height) => height > 0).keys()
+    expect Set.of(map.shadows().keys()) == Set.of(shaded)
+  })
+}
+
+test "a tower's extra shadow starts where the envelope's ends, in the legend's color"
+    with scenarios {
+  // The envelope is 1 m high, so under this sun it shades one cell to the east of the lot.
+  options = "--street-wall 100 --street-slope 0 --cap 100 --sun-azimuth 270 -o a.svg"
+  with_tool(() => {
+    expect check(" RRRR\nI####I\n SSSS", "600,,,", options).exit_code == 4
+    map = SavedMap(read_file("a.svg") else "")
+    expect map.in_extra_shadow([1.5, 4.9, 5.1, 6.9, 7.1].map(x => (x, 0.5)))
+      == [false, false, true, true, false]
+    expect map.key("Shadow beyond the") == map.extra_shadow_color()
+    expect map.key("Ground shadow") != map.extra_shadow_color()
   })
 }

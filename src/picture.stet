@@ -13,6 +13,7 @@ const ink = "#2b2f38"
 const shadow_color = "#27325c"
 const shadow_opacity = 0.24
 const yard_color = "#dbe3c9"
+const extra_shadow_color = "#7d70dc"
 const mark_color = "#c800b4"
 const mark_opacity = 0.8
 
@@ -136,6 +137,23 @@ fn too_high(design: [Column], envelope: [Column]) -> List<Column> {
   })
 }
 
+// The ground that the design shades, and the envelope would neither cover nor shade. Only a cell
+// that's too high can cast such a shadow. The envelope's shadow takes in the ground that it covers.
+fn extra_shadow(over: [Column], envelope: [Column], relief: Relief, frame: Frame) -> Html {
+  if over.all(column => column.height == 0) { return "" }
+  field = Field(envelope)
+  cast = ground_shadow(runs(field, over, column => column.height), relief, frame)
+  allowed = ground_shadow(runs(field, envelope, column => column.height), relief, frame)
+  (x, y, size) = (frame.corner.x, frame.corner.y, frame.size)
+  """
+    <mask id="beyond" maskUnits="userSpaceOnUse" x="{x}" y="{y}" width="{size}" height="{size}">
+    <path d="M{x} {y}h{size}v{size}h{-size}z" fill="#fff"/>
+    <g fill="#000" shape-rendering="crispEdges">{paths(allowed)}</g>
+    </mask>
+    <g mask="url(#beyond)" fill="{extra_shadow_color}" shape-rendering="crispEdges">{paths(cast)}</g>
+    """
+}
+
 // Thin stripes, which are as far apart on the screen however small the cells are.
 fn hatching(id: Str, pixel: F32) -> Html {
   """
@@ -205,9 +223,14 @@ fn ground_key(sides: [Side], subject: Subject) -> List<Html> {
   ]
   if subject is :design {
     rows.push("""
+      <rect y="48" width="22" height="14" fill="{extra_shadow_color}"/>
+      {label(32, 60, "Shadow beyond the")}
+      """)
+    rows.push(label(32, 78, "zoning envelope's"))
+    rows.push("""
       {hatching("key-hatch", 1)}
-      <rect y="48" width="22" height="14" fill="url(#key-hatch)" stroke="{mark_color}" stroke-width="2" opacity="{mark_opacity}"/>
-      {label(32, 60, "Above allowed height")}
+      <rect y="96" width="22" height="14" fill="url(#key-hatch)" stroke="{mark_color}" stroke-width="2" opacity="{mark_opacity}"/>
+      {label(32, 108, "Above allowed height")}
       """)
   }
 
@@ -264,11 +287,16 @@ pub fn draw(
   proposal: Proposal? = none,
 ) -> Text {
   frame = frame_around(field, relief)
-  var subject = Subject.envelope, subtitle: Html = "", roof_marks: Html = ""
+  var subject = Subject.envelope
+  var subtitle: Html = ""
+  var ground_marks: Html = ""
+  var roof_marks: Html = ""
   if proposal is some(judged) {
     subject = :design
     subtitle = verdict(judged.complies)
-    roof_marks = marks(too_high(columns, judged.envelope), frame)
+    over = too_high(columns, judged.envelope)
+    ground_marks = extra_shadow(over, judged.envelope, relief, frame)
+    roof_marks = marks(over, frame)
   }
 
   // Where the legend's parts begin. A design's has more to fit in.
@@ -285,7 +313,7 @@ pub fn draw(
     <rect width="100%" height="100%" fill="{paper}"/>
     <svg width="{map_pixels}" height="{map_pixels}" viewBox="{view}">
     <g shape-rendering="crispEdges">{yards(levels)}</g>
-    <g fill="{shadow_color}" opacity="{shadow_opacity}" shape-rendering="crispEdges">{paths(ground_shadow(levels, relief, frame))}</g>
+    <g fill="{shadow_color}" opacity="{shadow_opacity}" shape-rendering="crispEdges">{paths(ground_shadow(levels, relief, frame))}</g>{ground_marks}
     <g shape-rendering="crispEdges">{roofs(field, columns, relief)}</g>
     <g stroke="{ink}" shape-rendering="crispEdges">{paths(walls(field, columns))}</g>
     <g stroke-width="4" stroke-linecap="round">{sides.map(side => lot_line(field, side))}</g>{roof_marks}

@@ -164,3 +164,42 @@ pub fn SavedMap.mark_outline(self) -> Set<(Int, Int, Bool)> {
 
   edges
 }
+
+// The corners of each block's shadow in one of the map's groups.
+fn SavedMap.outlines(self, start: Str) -> List<List<(F64, F64)>> {
+  @group(start).flat_map(tag => pieces(tag)).map(piece => {
+    [x, y, width, east, south, depth, back, west, north] =
+      piece else panic("a shadow has six sides")
+    var corners: List<(F64, F64)> = [(x, y)]
+    for (dx, dy) in [(width, 0.0), (east, south), (0.0, depth), (back, 0.0), (west, north)] {
+      (u, v) = corners[corners.size - 1]
+      corners.push((u + dx, v + dy))
+    }
+
+    corners
+  })
+}
+
+// Whether a line from the point to the east crosses the outline an odd number of times.
+fn encloses(corners: [(F64, F64)], x: F64, y: F64) -> Bool {
+  var is_inside = false
+  for at, (u, v) in corners {
+    (p, q) = corners[(at + 1) % corners.size]
+    if (v > y) != (q > y) and x < u + (p - u) * (y - v) / (q - v) { is_inside = not is_inside }
+  }
+
+  is_inside
+}
+
+// Which of the points are in the extra shadow's shapes, and aren't masked out of them.
+pub fn SavedMap.in_extra_shadow(self, points: [(F64, F64)]) -> List<Bool> {
+  if not @svg.contains("<mask ") { return points.map(_ => false) }
+  (cast, masked) = (@outlines(`<g mask="url(#beyond)"`), @outlines(`<g fill="#000"`))
+  points.map(((x, y)) => {
+    cast.any(shape => encloses(shape, x, y)) and not masked.any(shape => encloses(shape, x, y))
+  })
+}
+
+pub fn SavedMap.extra_shadow_color(self) -> Color {
+  color(attribute(between(@svg, `<g mask="url(#beyond)"`, ">"), "fill"))
+}
