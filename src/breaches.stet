@@ -27,28 +27,61 @@ fn Zoning.keeps_clear(self, cluster: Cluster, cell: Cell) -> Bool {
     or @keeps_clear(cluster.halves[1], cell)
 }
 
-// How far a column is over one limit, or 0 if it meets it.
-fn Zoning.excess(self, clusters: [Cluster], limit: Limit, column: Column) -> Centimeters {
-  (cell, height) = (column.cell, column.height)
+// Whether any of the cluster's sides forbids a height. It stops at the first that does, so it's
+// much quicker than finding the strictest.
+fn Zoning.forbids(self, cluster: Cluster, cell: Cell, height: Int) -> Bool {
+  limit = @limit(cluster.box, cell) else return false
+  if limit >= height { return false }
+  if cluster.halves.is_empty() { return true }
+  (first, second) = (cluster.halves[0], cluster.halves[1])
+  if squared_distance(cell, first.box) <= squared_distance(cell, second.box) {
+    @forbids(first, cell, height) or @forbids(second, cell, height)
+  } else {
+    @forbids(second, cell, height) or @forbids(first, cell, height)
+  }
+}
+
+fn Zoning.breaks(self, clusters: [Cluster], limit: Limit, cell: Cell, height: Int) -> Bool {
   match limit {
-    :cap => max(height - @cap, 0)
+    :cap => height > @cap
     :setback(kind) => {
-      cluster = clusters.first_where(each => each.box.kind == kind) else return 0
-      if @keeps_clear(cluster, cell) { height } else { 0 }
+      cluster = clusters.first_where(each => each.box.kind == kind) else return false
+      height > 0 and @keeps_clear(cluster, cell)
     }
     :plane(kind) => {
-      cluster = clusters.first_where(each => each.box.kind == kind) else return 0
-      if @keeps_clear(cluster, cell) { 0 } else { height - @lower(height, cluster, cell) }
+      cluster = clusters.first_where(each => each.box.kind == kind) else return false
+      not @keeps_clear(cluster, cell) and @forbids(cluster, cell, height)
+    }
+  }
+}
+
+// How far a column is over a limit that it breaks.
+fn Zoning.excess(self, clusters: [Cluster], limit: Limit, column: Column) -> Centimeters {
+  match limit {
+    :cap => column.height - @cap
+    :setback(_) => column.height
+    :plane(kind) => {
+      cluster = clusters.first_where(each => each.box.kind == kind) else panic("a plane has a side")
+      column.height - @lower(column.height, cluster, column.cell)
     }
   }
 }
 
 fn Zoning.breach(self, clusters: [Cluster], limit: Limit, design: [Column]) -> Breach? {
-  excesses = design.map(column => @excess(clusters, limit, column))
-  excess = try excesses.max()
-  if excess == 0 { return none }
-  worst = excesses.find(excess) else panic("the greatest is one of them")
-  Breach { limit, cells: excesses.count(each => each > 0), worst: design[worst].cell, excess }
+  var cells: Size = 0, worst: Cell? = none, excess: Centimeters = 0
+  for column in design {
+    if not @breaks(clusters, limit, column.cell, column.height) { continue }
+    cells += 1
+
+    // Measuring is slow beside a slanted side, so it's only done for a cell that's the worst so
+    // far.
+    if @breaks(clusters, limit, column.cell, column.height - excess) {
+      worst = column.cell
+      excess = @excess(clusters, limit, column)
+    }
+  }
+
+  Breach { limit, cells, worst: try worst, excess }
 }
 
 pub fn breaches(zoning: Zoning, sides: [Side], design: [Column]) -> List<Breach> {

@@ -26,3 +26,33 @@ test "$(tr -cd 'M<' < hipped.svg | tr '<' '\n' | wc -L)" -le 1000
 printf ' RR\nI##I\n SS\n' | "$PROGRAM" --cell-size 1000000 --street-wall 1000000 \
   --street-slope 1000 --cap 1000000 --floor-height 1 -o tall.svg > out
 test "$(tail -n 1 out | awk '{ print $NF }')" = "200000000000000.00"
+
+# A rough design on the million cells, of which about half are too high.
+awk 'BEGIN {
+  for (y = 0; y < 1000; y++) {
+    for (x = 0; x < 1000; x++) printf "%s%d", x ? "," : "", 300 + (x * x + 7 * x * y) % 1201
+    print ""
+  }
+}' > rough
+code=0
+"$PROGRAM" square $rules --proposal rough --far 2 --coverage 99.9 -o rough.svg > out || code=$?
+test "$code" = 4
+grep -q '^breaks rear setback on 80000 cells' out
+grep -q '^breaks coverage by 10.00 m²$' out
+test "$(tail -n 1 rough.svg)" = "</svg>"
+test "$(tr -cd 'M<' < rough.svg | tr '<' '\n' | wc -L)" -le 1000
+
+# A million floors on each of a million of the largest cells.
+sed 's/[0-9][0-9]*/1000000/g' rough > tallest
+code=0
+"$PROGRAM" square --cell-size 1000000 --street-wall 1000000 --street-slope 1000 --cap 1000000 \
+  --floor-height 1 --proposal tallest --far 1000 --coverage 100 > out || code=$?
+test "$code" = 4
+tail -n 5 out > printed
+diff - printed <<END
+lot area: 100000000000000.00 m²
+floor area ratio: 1000000.000
+coverage: 100.0%
+breaks floor area ratio by 99900000000000000000.00 m²
+does not comply
+END
