@@ -154,10 +154,13 @@ fn extra_shadow(over: [Column], envelope: [Column], relief: Relief, frame: Frame
     """
 }
 
-// Thin stripes, which are as far apart on the screen however small the cells are.
+// Thin stripes, which are as far apart on the screen however small the cells are. Their white
+// edges make them show on a dark roof, and in a print without color.
 fn hatching(id: Str, pixel: F32) -> Html {
   """
-    <pattern id="{id}" width="7" height="7" patternUnits="userSpaceOnUse" patternTransform="rotate(45) scale({pixel})"><path d="M0 0h2v7h-2z" fill="{mark_color}"/></pattern>
+    <pattern id="{id}" width="9" height="9" patternUnits="userSpaceOnUse" patternTransform="rotate(45) scale({pixel})">
+    <path d="M0 0h2v9h-2z" fill="{mark_color}"/><path d="M2 0h1v9h-1z" fill="#fff"/>
+    </pattern>
     """
 }
 
