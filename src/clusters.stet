@@ -21,6 +21,10 @@ spec fn Cluster.has(self, side: Side) -> Bool {
   if @halves.is_empty() { side == @box } else { @halves[0].has(side) or @halves[1].has(side) }
 }
 
+spec fn Cluster.is_all_of_its_kind(self, sides: [Side]) -> Bool {
+  every side: Side { @has(side) == (sides.has(side) and side.kind == @box.kind) }
+}
+
 fn spread(sides: [Side], place: fn(Side) -> Int) -> Int {
   places = sides.map(side => place(side))
   (some(low), some(high)) = (places.min(), places.max()) else panic("a cluster has a side")
@@ -56,6 +60,8 @@ fn gather(sides: [Side]) -> List<Cluster> {
   claim every side: Side {
     sides.has(side) == any cluster in result { cluster.has(side) }
   }
+
+  claim every cluster in result { cluster.is_all_of_its_kind(sides) }
 
   var clusters = List<Cluster>()
   for kind in Kind.all {
@@ -103,7 +109,7 @@ proof fn no_side_is_stricter_than_its_box(
   side: Side,
   box: Side,
   cell: Cell,
-  height: Centimeters,
+  height: Int,
 ) {
   require is_inside(side, box), side_allows(zoning, box, cell, height)
   claim side_allows(zoning, side, cell, height)
