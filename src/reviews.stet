@@ -1,7 +1,7 @@
 // How a design stands against the zoning, and the report that says so.
 import ./designs { Design }
 import ./floors { Floor }
-import ./lots { Side }
+import ./lots { Lot, Side }
 import ./zoning { Breach, Limit, Spacing, Zoning }
 
 pub type Thousandths = Decimal(3)
@@ -15,9 +15,22 @@ pub data Density { floor_area_ratio: Ratio?, coverage: Percent? }
 // A number of cells, as a share of the lot's. `excess` of them have to go to meet its limit.
 pub data Share { thousandths: Int, excess: Int }
 
+spec fn is_within(cells: Int, lot_cells: Int, limit: Int?) -> Bool {
+  thousandths = limit else return true
+  cells * 1000 <= thousandths * lot_cells
+}
+
+spec fn Share.is_true_of(self, cells: Int, lot_cells: Int, limit: Int?) -> Bool {
+  (@thousandths - 1) * lot_cells < cells * 1000 <= @thousandths * lot_cells
+    and @excess >= 0
+    and is_within(cells - @excess, lot_cells, limit)
+    and (@excess == 0 or not is_within(cells - @excess + 1, lot_cells, limit))
+}
+
 // The limit is in thousandths too. The share is rounded up, so one that's over never looks within.
 fn Share.new(cells: Int, lot_cells: Int, limit: Int?) -> Share {
-  require lot_cells > 0
+  require cells >= 0, lot_cells > 0, limit is none or limit is some(given) and given >= 0
+  claim result.is_true_of(cells, lot_cells, limit)
 
   excess = if limit is some(most) { max(cells - most * lot_cells / 1000, 0) } else { 0 }
   Share { thousandths: (cells * 1000).ceil_div(lot_cells), excess }
@@ -32,6 +45,19 @@ pub fn review(
   design: Design,
   story: Spacing,
 ) -> Review {
+  claim result.floors == floors.stack(design.columns, rules.cell_size, story)
+  claim result.breaches == zoning.breaches(rules, sides, design.columns)
+  claim result.floor_area.is_true_of(
+    result.floors.sum(floor => floor.cells),
+    design.columns.size,
+    density.floor_area_ratio?.units,
+  )
+  claim result.coverage.is_true_of(
+    design.columns.count(column => column.height > 0),
+    design.columns.size,
+    density.coverage?.units,
+  )
+
   columns = design.columns
   stack = floors.stack(columns, rules.cell_size, story)
   floor_cells = stack.sum(floor => Int(floor.cells))
@@ -47,6 +73,37 @@ pub fn review(
 
 pub fn Review.complies(self) -> Bool {
   @breaches.is_empty() and @floor_area.excess == 0 and @coverage.excess == 0
+}
+
+// A design complies exactly when no cell is above the envelope, and it meets the limits on the
+// whole.
+pub proof fn complies_exactly_when_it_fits(
+  rules: Zoning,
+  density: Density,
+  lot: Lot,
+  design: Design,
+  story: Spacing,
+) {
+  require design.columns.size == lot.cells.size
+  require every at, column in design.columns { column.cell == lot.cells[at] }
+
+  claim if review(rules, density, lot.sides, design, story) returns found
+      and zoning.envelope(rules, lot) returns allowed {
+    found.complies()
+      == (every at, column in design.columns { column.height <= allowed[at].height }
+        and is_within(
+          found.floors.sum(floor => floor.cells),
+          lot.cells.size,
+          density.floor_area_ratio?.units,
+        )
+        and is_within(
+          design.columns.count(column => column.height > 0),
+          lot.cells.size,
+          density.coverage?.units,
+        ))
+  }
+
+  zoning.breaches_agree_with_the_envelope(rules, lot, design.columns)
 }
 
 fn limit_name(limit: Limit) -> Text {
