@@ -135,30 +135,6 @@ fn Options.relief(self, columns: [Column]) -> Relief {
 }
 
 fn show_envelope(options: Options) {
-  // It prints the heights or the floors of the lot that it read, and nothing else. That doesn't
-  // count a picture that's saved to /dev/stdout.
-  claim if succeeds {
-    any lots.parse(_) returned lot {
-      spec columns = zoning.envelope(options.zoning(), lot)
-      io.printed()
-        == if options.heights {
-          Field(columns).csv().bytes
-        } else {
-          floors.report(floors.stack(columns, options.cell_size, options.floor_height)).bytes
-        }
-    }
-  }
-
-  // A plan that's refused gets no output of either kind.
-  claim before io.with_stdout(_) { lots.parse returned _ }
-  claim before io.save(_, _) { lots.parse returned _ }
-
-  // No file is replaced until it's been found not to be the plan.
-  claim before io.save(path, _) { Input.is_in(file: path) returned false }
-
-  claim never uses Stdout except [io.with_stdout]
-  claim never uses files except [files.read, io.save]
-
   plan = read_input("plan", options.plan)
   lot = plan.lot()
   columns = zoning.envelope(options.zoning(), lot)
@@ -198,6 +174,52 @@ fn check_design(options: Options, file: cli.File) -> Bool {
 
 // Returns the exit code.
 fn run(options: Options) -> u8 {
+  // It prints the heights or the floors of the lot that it read, and nothing else. That doesn't
+  // count a picture that's saved to /dev/stdout.
+  claim if succeeds and options.proposal is none {
+    any lots.parse(_) returned lot {
+      spec columns = zoning.envelope(options.zoning(), lot)
+      result == 0
+        and io.printed()
+          == if options.heights {
+            Field(columns).csv().bytes
+          } else {
+            floors.report(floors.stack(columns, options.cell_size, options.floor_height)).bytes
+          }
+    }
+  }
+
+  // For a design, it prints that design's review, and exits with its verdict.
+  claim if succeeds and options.proposal is not none {
+    any lots.parse(_) returned lot {
+      any designs.parse(_, site) returned design {
+        spec density = Density { floor_area_ratio: options.far, coverage: options.coverage }
+        spec review =
+          reviews.review(options.zoning(), density, lot.sides, design, options.floor_height)
+        site == lot
+          and io.printed() == review.report(design, options.cell_size).bytes
+          and result == if review.complies() { 0 } else { 4 }
+      }
+    }
+  }
+
+  // A plan that's refused gets no output of either kind.
+  claim before io.with_stdout(_) { lots.parse returned _ }
+  claim before io.save(_, _) { lots.parse returned _ }
+
+  // Nor does a design that's refused.
+  claim before io.with_stdout(_) { options.proposal is none or designs.parse returned _ }
+  claim before io.save(_, _) { options.proposal is none or designs.parse returned _ }
+
+  // No file is replaced until it's been found to be neither the plan nor the design.
+  claim before io.save(path, _) {
+    Input.is_in(file: path) returned false
+      and every read_input(_, _) returned input { Input.is_in(input, path) returned false }
+  }
+
+  claim never uses Stdout except [io.with_stdout]
+  claim never uses files except [files.read, io.save]
+
   if options.proposal is some(file) {
     return if check_design(options, file) { 0 } else { 4 }
   }
