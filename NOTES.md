@@ -63,6 +63,9 @@
 - The map's colors run from the ground to the tallest cell that it shows, so they differ between maps.
 - The legend gives the sun's angles to two decimals, and the key's heights down to the centimeter.
 - A long shadow runs off the map.
+- A design's hatched cells are outlined too, so that one shows even if it's smaller than a pixel.
+  Where such cells are scattered that finely, the outlines merge and hide most of the shading.
+- The legend's verdict counts the ratio and the coverage, so a design can fail with nothing hatched.
 - The CSV covers the whole rectangle around the lot, so it's huge if the lot's pieces are far apart.
 - The picture is saved only with `-o`. It replaces a file of that name, unless that's the plan, the
   design or an exact copy of either. One that another program changes on its way in can't be traced

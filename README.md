@@ -1,7 +1,8 @@
 # Zoning envelope hillshade
 
 Shows the largest building that a lot's zoning allows. It works out the greatest height of each cell
-in whole centimeters, saves it as a hillshaded SVG map, and prints the area of each floor.
+in whole centimeters, saves it as a hillshaded SVG map, and prints the area of each floor. It also
+checks a proposed building against that zoning.
 
     stet build
     tmp/main examples/corner.txt -o tmp/corner.svg \
@@ -46,8 +47,39 @@ cell's rise below the true plane. Smaller cells reduce the floor area that this 
 In the picture, a building doesn't shade its own roofs: one that's behind a taller wing still looks
 sunlit. The shadow is drawn on the ground only.
 
-It exits with 1 for a mistake in the plan, 2 for a wrong option or a plan that can't be read, and 3
-if the output can't be written. If its reader stops early, as `head` does, it ends quietly with 141.
+It exits with 1 for a mistake in the plan or the design, 2 for a wrong option or a file that can't be
+read, 3 if the output can't be written, and 4 if the design doesn't comply. If its reader stops
+early, as `head` does, it ends quietly with 141.
+
+## Checking a design
+`--proposal` takes a design's heights in the layout that `--heights` prints, with exactly as many
+rows and columns. An entry is up to 1,000,000 cm, or empty for 0. It can't be used with `--heights`.
+Two more limits are optional: `--far` for the floor area over the lot's area (0 to 1,000, with up to
+three decimals), and `--coverage` for the percent of the lot that's built on (with up to one).
+
+    tmp/main examples/corner.txt --proposal examples/tower.csv -o tmp/tower.svg \
+      --street-setback 2 --side-setback 3 --rear-setback 6 \
+      --street-wall 1200 --street-slope 1.5 --wide-slope 2.5 --rear-slope 1 --cap 2400 \
+      --far 2.5 --coverage 60 --sun-azimuth 240 --sun-altitude 50
+
+After the design's floor table and an empty line, it prints:
+
+    lot area: 1018.00 m²
+    floor area ratio: 2.535
+    coverage: 51.6%
+    breaks cap on 64 cells, by up to 600 cm (row 16, column 23)
+    breaks street plane on 37 cells, by up to 900 cm (row 23, column 30)
+    breaks wide street plane on 32 cells, by up to 800 cm (row 16, column 30)
+    breaks side setback on 8 cells, by up to 400 cm (row 23, column 2)
+    breaks rear plane on 64 cells, by up to 900 cm (row 16, column 23)
+    breaks floor area ratio by 35.00 m²
+    does not comply
+
+Each broken limit gets a line, which names the cell that's furthest over it by its place in the
+design's file. A design that breaks none ends with `complies`.
+
+The picture shows the design and the verdict. Cells above their allowed height are hatched. Ground
+that the design shades, but the envelope would neither cover nor shade, is violet.
 
 ## What's proved, and what's tested
 Proved, for any plan's text and any zoning:
@@ -67,22 +99,37 @@ Proved, for any plan's text and any zoning:
 - Each floor's row of the table has that floor's numbers, the total is their sum, and areas are
   written exactly.
 - The CSV has each cell's height in its own row and column, and nothing outside the lot.
-- Once the options are read, each setback and slope reaches its own kind of side. A run that
-  succeeds prints that table or that CSV for the plan that it parsed, and a refused plan gets
-  neither a table, a CSV nor a picture.
+- Once the options are read, each setback and slope reaches its own kind of side. A run without a
+  design that succeeds prints that table or that CSV for the plan that it parsed, and a refused plan
+  gets neither a table, a CSV nor a picture.
 
-The proofs begin at the plan's text and the options' values, and end at the table's entries and the
-CSV's bytes. They're about runs that finish, so they don't rule out a crash or a long wait.
+Proved, for any design's text:
+- A design is accepted exactly when it has the lot's rows and columns, every entry is empty or digits
+  up to 1,000,000, and nothing stands outside the lot. Each cell gets the entry in its own row and
+  column. A refusal names the first wrong or missing row, and nothing is printed or saved.
+- It complies exactly when no cell is above the envelope, and it meets any ratio and coverage given.
+  A run that prints its report exits with 0 if so, and with 4 if not.
+- Every limit on height that it breaks is found, and no other, with the right number of cells, the
+  greatest excess, and the first cell that has it.
+- The ratio and the coverage are rounded up, and each one's excess is the fewest cells that must go.
+
+The proofs begin at the files' text and the options' values, and end at the table's entries, the
+CSV's bytes and a design's findings, before they're put in words. They're about runs that finish, so
+they don't rule out a crash or a long wait.
 
 Only tested:
-- Reading the file and the command line, and the table's heading and layout. The whole command is
+- Reading the files and the command line, and the table's heading and layout. The whole command is
   compared with a plain model, on generated lots and options.
+- A design's report as it's written: its words, the order of its lines, its areas, and its rows and
+  columns. It's compared with a plain model's, on generated designs and limits.
 - All of the picture. The tests read the saved SVG back, for generated lots, suns and cell sizes.
   They compare each cell's color with a plain model's, and check the shadows, the compass, the lot
-  lines, the scale bar and that the legend fits. The outer walls and the height key are checked by
+  lines, the scale bar and that the legend fits. For a design, they check the hatched cells, and
+  compare the violet ground with rays to the sun. The outer walls and the height key are checked by
   examples. No test renders the picture.
-- The messages' words, the exit codes, and that the picture is saved whole. It's proved that the file
-  is checked for being the plan first, but that check is only tested.
+- The messages' words, a refusal's reason and column in a design, the other exit codes, and that the
+  picture is saved whole. It's proved that the file is checked for being the plan or the design
+  first, but that check is only tested.
 - The time that a run takes, on up to a million cells in several shapes, and on a million floors.
 - The examples on this page, which test/readme.sh runs.
 

@@ -1,5 +1,5 @@
 #!/bin/sh
-# Runs the example in README.md with the built program, $PROGRAM, and compares what it prints.
+# Runs the examples in README.md with the built program, $PROGRAM, and compares what they print.
 set -eu
 
 project=$(dirname "$0")/..
@@ -30,3 +30,12 @@ test "$(cksum < tmp/corner.svg)" = "432752085 21494"
 # The small plan has two rows of four cells, and its streets are to the south and the east.
 block_after "## The plan" | tmp/main --street-wall 600 --street-slope 1 --cap 900 --heights > printed
 printf '700,700,700,600\n600,600,600,600\n' | diff - printed
+
+block_after "## Checking a design" > commands
+block_after "After the design's floor table" > expected
+test -s expected
+code=0
+sh -e commands > printed || code=$?
+test "$code" = 4
+sed '1,/^$/d' printed | diff expected -
+test "$(tail -n 1 tmp/tower.svg)" = "</svg>"
