@@ -89,6 +89,7 @@ fn read_row(line: Str, ground: Field, y: Int, edit built: Map<(Int, Int), Centim
   (found, expected) = (line.split(',').count(), ground.right - ground.left)
   if found != expected { fail DesignError.wrong_width(row, found, expected) }
   for at, entry in line.split(',').list() {
+    // The entries so far are in place, and the rest of the row is still empty.
     invariant every done in 0..at {
       height_at(built, ground.left + done, y) == height_in(entries(line)[done])
     }
