@@ -1,9 +1,9 @@
 # Notes
 
 ## Open questions about the spec
-- **Can a design's last row be empty and have no newline?** On a lot that's one cell wide, that looks
-  just like a file that's a row short. We refuse it as a missing row, so that a design that was cut
-  off never complies. Write a 0 there, or end the row with a newline.
+- **Can a design's last row be empty and have no newline?** On a lot that's one cell wide, that
+  looks just like a file that's a row short. We refuse it as a missing row, so that a design that
+  was cut off never complies. Write a 0 there, or end the row with a newline.
 
 ## Rules that must always hold
 1. A cell's allowed height is the lowest of the limits that apply to it: never more, and never less.
@@ -32,7 +32,8 @@
 - Every street has a plane. Sides and rears have one only if they're given a slope, and it starts at
   the street wall's height too.
 - A wide street has its own slope, and shares the street's setback and wall height.
-- Every side limits every cell, even around a corner, across a gap or in a separate piece of the lot.
+- Every side limits every cell, even around a corner, across a gap or in a separate piece of the
+  lot.
 - A cell counts toward a floor when the whole story fits, up to its ceiling. With 3 m floors, a cell
   that's 8.99 m high has two.
 
@@ -53,14 +54,15 @@
 
 ### The plan, the table and the picture
 - A roof is lit by its slope alone, and the shadow is drawn on level ground only.
-- A letter marks every edge of the lot that it touches, so at an inside corner it marks two. One that
-  touches none is ignored.
+- A letter marks every edge of the lot that it touches, so at an inside corner it marks two. One
+  that touches none is ignored.
 - A lot needn't have a street.
 - A plan may begin with a byte-order mark, and its lines may end in CR LF. A tab is refused.
 - So that the arithmetic stays exact, lengths go up to 1,000,000 cm, setbacks to 1,000,000 cells,
   slopes to 1,000, and a plan to 1,000,000 lines and columns.
 - Areas are exact, so they have four decimals when two aren't enough.
-- The map's colors run from the ground to the tallest cell that it shows, so they differ between maps.
+- The map's colors run from the ground to the tallest cell that it shows, so they differ between
+  maps.
 - The legend gives the sun's angles to two decimals, and the key's heights down to the centimeter.
 - A long shadow runs off the map.
 - A design's hatched cells are outlined too, so that one shows even if it's smaller than a pixel.

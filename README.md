@@ -47,8 +47,8 @@ cell's rise below the true plane. Smaller cells reduce the floor area that this 
 In the picture, a building doesn't shade its own roofs: one that's behind a taller wing still looks
 sunlit. The shadow is drawn on the ground only.
 
-It exits with 1 for a mistake in the plan or the design, 2 for a wrong option or a file that can't be
-read, 3 if the output can't be written, and 4 if the design doesn't comply. If its reader stops
+It exits with 1 for a mistake in the plan or the design, 2 for a wrong option or a file that can't
+be read, 3 if the output can't be written, and 4 if the design doesn't comply. If its reader stops
 early, as `head` does, it ends quietly with 141.
 
 ## Checking a design
@@ -86,8 +86,8 @@ Proved, for any plan's text and any zoning:
 - A plan is accepted exactly when it has a cell, uses only the marks above, keeps them within a
   million lines and columns, and has no unmarked edge. A refusal's reason is true, and its place
   and edge have that mistake.
-- The lot's cells are the plan's `#`s, once each. Its sides cover exactly the edges between a `#` and
-  a letter, each as that letter's kind.
+- The lot's cells are the plan's `#`s, once each. Its sides cover exactly the edges between a `#`
+  and a letter, each as that letter's kind.
 - Each cell's height meets the cap, and the setback and plane of every marked edge, and one more
   centimeter wouldn't. The planes go by whole cells of distance, as the setbacks do.
 - A cell that's fewer whole cells from a side than its setback has height zero. Every other cell
@@ -104,9 +104,9 @@ Proved, for any plan's text and any zoning:
   gets neither a table, a CSV nor a picture.
 
 Proved, for any design's text:
-- A design is accepted exactly when it has the lot's rows and columns, every entry is empty or digits
-  up to 1,000,000, and nothing stands outside the lot. Each cell gets the entry in its own row and
-  column. A refusal names the first wrong or missing row, and nothing is printed or saved.
+- A design is accepted exactly when it has the lot's rows and columns, every entry is empty or
+  digits up to 1,000,000, and nothing stands outside the lot. Each cell gets the entry in its own
+  row and column. A refusal names the first wrong or missing row, and nothing is printed or saved.
 - It complies exactly when no cell is above the envelope, and it meets any ratio and coverage given.
   A run that prints its report exits with 0 if so, and with 4 if not.
 - Every limit on height that it breaks is found, and no other, with the right number of cells, the

@@ -5,7 +5,8 @@ set -eu
 
 . "$(dirname "$0")/shapes.sh"
 
-rules="--cell-size 10 --street-wall 600 --street-slope 1 --side-slope 2 --rear-slope 0.5 --cap 30000"
+rules="--cell-size 10 --street-wall 600 --cap 30000"
+rules="$rules --street-slope 1 --side-slope 2 --rear-slope 0.5"
 
 try_shape() {
   draw "$1" "$2"
