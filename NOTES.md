@@ -1,9 +1,11 @@
 # Notes
 
 ## Open questions about the spec
-- **Can a design's last row be empty and have no newline?** On a lot that's one cell wide, that
-  looks just like a file that's a row short. We refuse it as a missing row, so that a design that
-  was cut off never complies. Write a 0 there, or end the row with a newline.
+- **Should `--coverage` cut the upper floors too?** The ticket cuts only floor 1 of the envelope's
+  table. Where the limit is below floor 2's cells, that would leave floor 2 larger than floor 1,
+  which SPEC.md and rule 5 forbid. So we cut every floor to the number allowed. Floors of 12 and 6
+  cells on a 12-cell lot become 3 and 3 at 25%, and not 3 and 6. If no cell is allowed, no floor is
+  listed.
 
 ## Rules that must always hold
 1. A cell's allowed height is the lowest of the limits that apply to it: never more, and never less.
@@ -20,7 +22,10 @@
    area ratio and coverage that are given.
 10. Every limit that a design breaks is listed, and no other.
 11. A design that's refused gets no report and no picture.
-12. What's added for designs changes no answer and no picture of a run without one.
+12. Without a design, `--coverage` changes only the table, and never the CSV or the picture. Nothing
+    else that's added for designs changes an answer or a picture of a run without one.
+13. The ground floor in the envelope's table never covers more of the lot than `--coverage` allows,
+    and is cut no further than that needs.
 
 ## Other rules
 ### The envelope
@@ -36,11 +41,15 @@
   lot.
 - A cell counts toward a floor when the whole story fits, up to its ceiling. With 3 m floors, a cell
   that's 8.99 m high has two.
+- `--coverage` allows that percent of the lot's cells, setbacks included, rounded down to whole
+  cells. The line after the table gives that area, even if the envelope has no room for so much.
 
 ### A design
 - Rows and columns count from 1 in the design's file, and not in the plan.
 - A refusal names the first wrong or missing row. If that row has the right number of entries, it
   names the first wrong one's column too. A blank line after the last row is a row too many.
+- An empty last row with no newline is a missing row, so a design that was cut off never complies.
+  On a lot that's one cell wide, write a 0 there, or end the row with a newline.
 - An entry may have leading zeros, but no sign, space or quotes. Outside the lot, it's empty or 0.
 - Broken limits are listed in this order: the cap, the setback and then the plane of the street, the
   wide street, the side and the rear, the floor area ratio, and the coverage.
