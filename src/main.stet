@@ -2,6 +2,7 @@
 import cli
 import io
 import system
+import ./coverage
 import ./designs { Design }
 import ./fields { Field }
 import ./floors
@@ -33,11 +34,10 @@ data Options {
   heights: Bool,                // print each cell's height as CSV, in place of the floors
   proposal: cli.File?,          // a design to check, in the layout that --heights prints
   far: Ratio?,                  // the most floor area that the design may have, over the lot's area
-  coverage: Percent?,           // the most of the lot that the design may build on
+  coverage: Percent?,           // the most of the lot that the table's floors or a design may cover
 }
   where proposal is none or not heights, "--heights can't be used with --proposal",
-    proposal is not none or far is none, "--far needs --proposal",
-    proposal is not none or coverage is none, "--coverage needs --proposal"
+    proposal is not none or far is none, "--far needs --proposal"
 
 Options is cli.Cli {
   plan as "PLAN"
@@ -145,6 +145,8 @@ fn show_envelope(options: Options) {
 
   report = if options.heights {
     Field(columns).csv()
+  } else if options.coverage is some(limit) {
+    coverage.report(columns, options.cell_size, options.floor_height, limit)
   } else {
     floors.report(floors.stack(columns, options.cell_size, options.floor_height))
   }
@@ -183,6 +185,8 @@ fn run(options: Options) -> u8 {
         and io.printed()
           == if options.heights {
             Field(columns).csv().bytes
+          } else if options.coverage is some(limit) {
+            coverage.report(columns, options.cell_size, options.floor_height, limit).bytes
           } else {
             floors.report(floors.stack(columns, options.cell_size, options.floor_height)).bytes
           }

@@ -648,13 +648,11 @@ test "an empty design meets limits of 0" with scenarios {
   })
 }
 
-test "a ratio or a coverage needs a design, and has to be in range" with scenarios {
+test "a ratio needs a design, and a ratio or a coverage has to be in range" with scenarios {
   with_tool(() => {
-    for option in ["--far", "--coverage"] {
-      expect run_command("lot {rules} {option} 0 -o a.svg") == CommandResult {
-        exit_code: 2,
-        stderr: "envelope: {option} needs --proposal (see --help)\n",
-      }
+    for limits in ["--far 0", "--coverage 75 --far 2"] {
+      expect run_command("lot {rules} {limits} -o a.svg")
+        == CommandResult { exit_code: 2, stderr: "envelope: --far needs --proposal (see --help)\n" }
 
       expect read_file("a.svg") is none
     }
@@ -669,6 +667,7 @@ test "a ratio or a coverage needs a design, and has to be in range" with scenari
     ] {
       refused = check(block, low_design, "{block_rules} {option} {value}")
       expect refused.exit_code == 2 and refused.stdout == "" and refused.stderr.contains(option)
+      expect run_command("lot {rules} {option} {value}") == refused
     }
 
     expect check(block, low_design, "{block_rules} --far 1000 --coverage 100").exit_code == 0
@@ -795,5 +794,109 @@ test "a tower's extra shadow starts where the envelope's ends, in the legend's c
       == [false, false, true, true, false]
     expect map.key("Shadow beyond the") == map.extra_shadow_color()
     expect map.key("Ground shadow") != map.extra_shadow_color()
+  })
+}
+
+// On the block, these allow floors of 12 and 6 cells.
+const stepped_rules = "--street-wall 300 --street-slope 1.5 --cap 900"
+
+test "without a design, the coverage cuts the ground floor" with scenarios {
+  stdout = """
+    floor  from cm  to cm  cells  area m²
+        1        0    300      9     9.00
+        2      300    600      6     6.00
+    total                     15    15.00
+
+    coverage allows 9.00 m² of 12.00 m²
+
+    """
+  with_tool(() => {
+    expect run_command("{stepped_rules} --coverage 75", input: block) == CommandResult { stdout }
+  })
+}
+
+test "the coverage is rounded down to whole cells, and leaves the picture alone" with scenarios {
+  stdout = """
+    floor  from cm  to cm  cells  area m²
+        1        0    300      7     7.00
+        2      300    600      6     6.00
+    total                     13    13.00
+
+    coverage allows 7.00 m² of 12.00 m²
+
+    """
+  with_tool(() => {
+    expect run_command("{stepped_rules} --coverage 66.6 -o map.svg", input: block)
+      == CommandResult { stdout }
+    expect run_command("{stepped_rules} -o whole.svg", input: block).exit_code == 0
+    expect read_file("map.svg") == read_file("whole.svg")
+  })
+}
+
+test "the coverage counts the setbacks, and is printed even if it cuts nothing" with scenarios {
+  stdout = """
+    floor  from cm  to cm  cells  area m²
+        1        0    300      9     9.00
+        2      300    600      3     3.00
+    total                     12    12.00
+
+    coverage allows 10.00 m² of 12.00 m²
+
+    """
+  with_tool(() => {
+    expect run_command("{stepped_rules} --rear-setback 1 --coverage 90", input: block)
+      == CommandResult { stdout }
+  })
+}
+
+test "the coverage's areas are written as the table's are" with scenarios {
+  options = "--street-wall 300 --street-slope 5 --cap 900 --cell-size 35 --coverage 69.9"
+  stdout = """
+    floor  from cm  to cm  cells  area m²
+        1        0    300      6   0.7350
+        2      300    600      2   0.2450
+    total                      8     0.98
+
+    coverage allows 0.7350 m² of 1.2250 m²
+
+    """
+  with_tool(() => {
+    expect run_command(options, input: notched) == CommandResult { stdout }
+  })
+}
+
+test "a coverage that allows no cell leaves no floors" with scenarios {
+  options = "--street-wall 300 --street-slope 1.5 --cap {each(300, 900)} --coverage {each(8.3, 0)}"
+  stdout = """
+    floor  from cm  to cm  cells  area m²
+    total                      0     0.00
+
+    coverage allows 0.00 m² of 12.00 m²
+
+    """
+  with_tool(() => {
+    expect run_command(options, input: block) == CommandResult { stdout }
+  })
+}
+
+test "the coverage leaves no upper floor larger than the ground floor" with scenarios {
+  stdout = """
+    floor  from cm  to cm  cells  area m²
+        1        0    300      3     3.00
+        2      300    600      3     3.00
+    total                      6     6.00
+
+    coverage allows 3.00 m² of 12.00 m²
+
+    """
+  with_tool(() => {
+    expect run_command("{stepped_rules} --coverage 25", input: block) == CommandResult { stdout }
+  })
+}
+
+test "the coverage leaves --heights alone" with scenarios {
+  with_tool(() => {
+    expect run_command("{stepped_rules} --coverage 75 --heights", input: block)
+      == CommandResult { stdout: "750,750,750\n600,600,600\n450,450,450\n300,300,300\n" }
   })
 }

@@ -121,7 +121,7 @@ fn breach_line(breach: Breach, design: Design) -> Text {
     + " by up to {breach.excess} cm (row {row}, column {column})"
 }
 
-fn area(cells: Int, cell_size: Spacing) -> Text {
+pub fn area(cells: Int, cell_size: Spacing) -> Text {
   "{floors.square_meters(i128(cells) * cell_size * cell_size)} m²"
 }
 
