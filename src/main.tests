@@ -900,3 +900,42 @@ test "the coverage leaves --heights alone" with scenarios {
       == CommandResult { stdout: "750,750,750\n600,600,600\n450,450,450\n300,300,300\n" }
   })
 }
+
+type Permille = Int where 0 <= it <= 1000
+
+// The envelope with its lowest cells left open, one at a time, until what's left is within the
+// limit.
+fn model_building(case: Case, limit: Permille) -> Map<(Int, Int), Int> {
+  var heights = case.heights()
+  lowest_first = heights.keys().sorted_by(cell => heights[cell])
+  for cell in lowest_first[..model_excess(heights.size, heights.size, limit)] { heights[cell] = 0 }
+  heights
+}
+
+test "under any coverage, the table is that of a building that complies" (
+  seed: u16,
+  limit: Permille,
+) with scenarios {
+  case = Case(seed)
+  building = model_building(case, limit)
+  allowed = building.size - model_excess(building.size, building.size, limit)
+  options = "{case.options()} --coverage {as_percent(limit)}"
+  line = "coverage allows {model_area(allowed, case.cell_size)} m²"
+    + " of {model_area(building.size, case.cell_size)} m²"
+  with_tool(() => {
+    printed = run_command(options, input: case.plan()).stdout
+    expect printed.lines().map(row => row.words().list().join(" "))
+      == model_table(case, building.values()) + ["", line]
+    expect check(case.plan(), model_csv(building), options).exit_code == 0
+  })
+}
+
+test "no coverage changes a lot's CSV or its picture" (seed: u16, limit: Permille) with scenarios {
+  case = Case(seed)
+  options = "{case.options()} --heights"
+  with_tool(() => {
+    expect run_command("{options} --coverage {as_percent(limit)} -o a.svg", input: case.plan())
+      == CommandResult { stdout: run_command("{options} -o b.svg", input: case.plan()).stdout }
+    expect read_file("a.svg") == read_file("b.svg")
+  })
+}

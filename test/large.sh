@@ -17,6 +17,17 @@ test "$(awk 'NR > 1 { printf "%s ", $NF }' out)" = "8820.00 8526.00 8232.00 2557
 test "$(tail -n 1 square.svg)" = "</svg>"
 test "$("$PROGRAM" square $rules --heights | wc -l)" -eq 1000
 
+# This coverage is below the first two floors, and above the third.
+"$PROGRAM" square $rules --coverage 85 > out
+test "$(awk 'NR > 1 && NR < 6 { printf "%s ", $NF }' out)" = "8500.00 8500.00 8232.00 25232.00 "
+test "$(tail -n 1 out)" = "coverage allows 8500.00 m² of 10000.00 m²"
+
+# A million floors on a million of the largest cells, each cut by the coverage.
+"$PROGRAM" square --cell-size 1000000 --street-wall 1000000 --street-slope 1000 --cap 1000000 \
+  --floor-height 1 --coverage 99.9 > out
+test "$(awk '$1 == "total" { print $2, $3 }' out)" = "999000000000 99900000000000000000.00"
+test "$(tail -n 1 out)" = "coverage allows 99900000000000.00 m² of 100000000000000.00 m²"
+
 # With planes on the sides, most cells cast a shadow of their own. A browser takes minutes to fill
 # one path that holds them all, and seconds if no path has over 1,000 pieces, which begin with M.
 "$PROGRAM" square --cell-size 3 --street-wall 600 --street-slope 0.5 --side-slope 0.7 --cap 1500 \
