@@ -51,11 +51,29 @@ It exits with 1 for a mistake in the plan or the design, 2 for a wrong option or
 be read, 3 if the output can't be written, and 4 if the design doesn't comply. If its reader stops
 early, as `head` does, it ends quietly with 141.
 
+## Limiting the coverage
+`--coverage` is the percent of the lot that may be built on (0 to 100, with up to one decimal). It
+allows that share of the lot's cells, setbacks included, rounded down to whole cells. Without a
+design, it cuts the table's ground floor to that many. An upper floor that has more is cut to the
+same number, so that none is larger than the ground floor.
+
+    tmp/main examples/corner.txt --coverage 60 \
+      --street-setback 2 --side-setback 3 --rear-setback 6 \
+      --street-wall 1200 --street-slope 1.5 --wide-slope 2.5 --rear-slope 1 --cap 2400
+
+The four floors of 642 cells now have 610. Whether or not anything was cut, the table is followed by
+an empty line and then:
+
+    coverage allows 610.00 m² of 1018.00 m²
+
+Which cells to leave open is your choice, so `--heights` and the picture still show the whole
+envelope.
+
 ## Checking a design
 `--proposal` takes a design's heights in the layout that `--heights` prints, with exactly as many
 rows and columns. An entry is up to 1,000,000 cm, or empty for 0. It can't be used with `--heights`.
 Two more limits are optional: `--far` for the floor area over the lot's area (0 to 1,000, with up to
-three decimals), and `--coverage` for the percent of the lot that's built on (with up to one).
+three decimals), which needs a design, and `--coverage` for the percent of the lot that's built on.
 
     tmp/main examples/corner.txt --proposal examples/tower.csv -o tmp/tower.svg \
       --street-setback 2 --side-setback 3 --rear-setback 6 \
@@ -94,8 +112,11 @@ Proved, for any plan's text and any zoning:
   reaches at least the street wall, or the cap if that's lower.
 - That distance is the shortest straight line from the cell to the side, rounded down. So no point
   of a built cell is in a setback or above a plane, from whichever point of a side you measure.
-- A floor's area is that of exactly the cells that reach its ceiling, and never grows from one floor
-  to a higher one. Every floor that fits is listed.
+- Without `--coverage`, a floor's area is that of exactly the cells that reach its ceiling, and
+  never grows from one floor to a higher one. Every floor that fits is listed.
+- With it, a floor of the envelope has as many of those cells as the limit allows, and no more. The
+  area still never grows, and every floor that fits is listed unless no cell is allowed. The CSV is
+  the same as without it.
 - Each floor's row of the table has that floor's numbers, the total is their sum, and areas are
   written exactly.
 - The CSV has each cell's height in its own row and column, and nothing outside the lot.
@@ -120,6 +141,7 @@ they don't rule out a crash or a long wait.
 Only tested:
 - Reading the files and the command line, and the table's heading and layout. The whole command is
   compared with a plain model, on generated lots and options.
+- The `coverage allows` line, and that `--coverage` leaves the envelope's picture as it is.
 - A design's report as it's written: its words, the order of its lines, its areas, and its rows and
   columns. It's compared with a plain model's, on generated designs and limits.
 - All of the picture. The tests read the saved SVG back, for generated lots, suns and cell sizes.

@@ -34,7 +34,7 @@ data Options {
   heights: Bool,                // print each cell's height as CSV, in place of the floors
   proposal: cli.File?,          // a design to check, in the layout that --heights prints
   far: Ratio?,                  // the most floor area that the design may have, over the lot's area
-  coverage: Percent?,           // the most of the lot that the table's floors or a design may cover
+  coverage: Percent?,           // how much of the lot the envelope's table or a design may cover
 }
   where proposal is none or not heights, "--heights can't be used with --proposal",
     proposal is not none or far is none, "--far needs --proposal"

@@ -31,6 +31,11 @@ test "$(cksum < tmp/corner.svg)" = "432752085 21494"
 block_after "## The plan" | tmp/main --street-wall 600 --street-slope 1 --cap 900 --heights > printed
 printf '700,700,700,600\n600,600,600,600\n' | diff - printed
 
+block_after "## Limiting the coverage" > commands
+sh -e commands > printed
+test "$(awk '$4 == 610' printed | wc -l)" -eq 4
+test "$(tail -n 1 printed)" = "$(block_after "The four floors")"
+
 block_after "## Checking a design" > commands
 block_after "After the design's floor table" > expected
 test -s expected
