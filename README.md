@@ -102,8 +102,8 @@ that the design shades, but the envelope would neither cover nor shade, is viole
 ## What's proved, and what's tested
 Proved, for any plan's text and any zoning:
 - A plan is accepted exactly when it has a cell, uses only the marks above, keeps them within a
-  million lines and columns, and has no unmarked edge. A refusal's reason is true, and its place
-  and edge have that mistake.
+  million lines and columns, and has no unmarked edge. A refusal names a real mistake, at the right
+  place.
 - The lot's cells are the plan's `#`s, once each. Its sides cover exactly the edges between a `#`
   and a letter, each as that letter's kind.
 - Each cell's height meets the cap, and the setback and plane of every marked edge, and one more
@@ -112,46 +112,50 @@ Proved, for any plan's text and any zoning:
   reaches at least the street wall, or the cap if that's lower.
 - That distance is the shortest straight line from the cell to the side, rounded down. So no point
   of a built cell is in a setback or above a plane, from whichever point of a side you measure.
-- Without `--coverage`, a floor's area is that of exactly the cells that reach its ceiling, and
-  never grows from one floor to a higher one. Every floor that fits is listed.
-- With it, a floor of the envelope has as many of those cells as the limit allows, and no more. The
-  area still never grows, and every floor that fits is listed unless no cell is allowed. The CSV is
-  the same as without it.
-- Each floor's row of the table has that floor's numbers, the total is their sum, and areas are
-  written exactly.
+- A floor's area is that of exactly the cells that reach its ceiling, and never grows from one floor
+  to a higher one. Every floor that fits is found.
+- `--coverage` cuts each floor of the envelope that's over the limit down to the limit, and changes
+  no other. The area still never grows, and a floor is dropped only if no cell is allowed. The CSV
+  is the same as without it.
+- Each floor's row of the table is made with that floor's numbers, the total is their sum, and areas
+  are written exactly.
 - The CSV has each cell's height in its own row and column, and nothing outside the lot.
-- Once the options are read, each setback and slope reaches its own kind of side. A run without a
-  design that succeeds prints that table or that CSV for the plan that it parsed, and a refused plan
-  gets neither a table, a CSV nor a picture.
+- Once the options are read, each setback and slope applies to its own kind of side.
+- If a run without a design succeeds, it prints the table or the CSV for the plan that it read. A
+  refused plan gets no table, CSV or picture.
 
 Proved, for any design's text:
 - A design is accepted exactly when it has the lot's rows and columns, every entry is empty or
   digits up to 1,000,000, and nothing stands outside the lot. Each cell gets the entry in its own
-  row and column. A refusal names the first wrong or missing row, and nothing is printed or saved.
+  row and column. Working out the lot's outline for these checks is only tested.
+- A refusal names the first wrong or missing row, and a refused design gets no report or picture.
 - It complies exactly when no cell is above the envelope, and it meets any ratio and coverage given.
   A run that prints its report exits with 0 if so, and with 4 if not.
 - Every limit on height that it breaks is found, and no other, with the right number of cells, the
   greatest excess, and the first cell that has it.
-- The ratio and the coverage are rounded up, and each one's excess is the fewest cells that must go.
+- The ratio and the coverage are rounded up. If one is over its limit, the excess is the fewest
+  cells that must go.
 
-The proofs begin at the files' text and the options' values, and end at the table's entries, the
-CSV's bytes and a design's findings, before they're put in words. They're about runs that finish, so
-they don't rule out a crash or a long wait.
+The proofs begin once the files and the options have been read. They cover the CSV to its last byte,
+but the table and a design's report only until they're put into lines of text. They don't rule out a
+crash or a long wait.
 
 Only tested:
-- Reading the files and the command line, and the table's heading and layout. The whole command is
-  compared with a plain model, on generated lots and options.
+- Reading the files and the command line, and printing the table: its heading, its layout, and that
+  every row appears. The whole command is compared with a plain model, on generated lots and
+  options.
 - The `coverage allows` line, and that `--coverage` leaves the envelope's picture as it is.
-- A design's report as it's written: its words, the order of its lines, its areas, and its rows and
-  columns. It's compared with a plain model's, on generated designs and limits.
+- A design's report as it's printed: its words and numbers, the order of its lines, and the verdict
+  on its last line. It's compared with a plain model's, on generated designs and limits.
 - All of the picture. The tests read the saved SVG back, for generated lots, suns and cell sizes.
   They compare each cell's color with a plain model's, and check the shadows, the compass, the lot
   lines, the scale bar and that the legend fits. For a design, they check the hatched cells, and
   compare the violet ground with rays to the sun. The outer walls and the height key are checked by
   examples. No test renders the picture.
 - The messages' words, a refusal's reason and column in a design, the other exit codes, and that the
-  picture is saved whole. It's proved that the file is checked for being the plan or the design
-  first, but that check is only tested.
+  picture is saved whole.
+- That the picture never replaces the plan or the design. It's proved that a check comes before
+  every save, but not that the check is right.
 - The time that a run takes, on up to a million cells in several shapes, and on a million floors.
 - The examples on this page, which test/readme.sh runs.
 
