@@ -46,3 +46,45 @@ README.md or NOTES.md names each of these, so they aren't counted as bugs.
   shapes. With a design and a picture, most took 3 to 5 seconds, and a chessboard took 15.
 - Eleven pictures in Chromium, with suns from 5° to 90° up, for their light, shadows, hatching and
   legends. A design of a million cells made 67 MB, and took 26 seconds to show.
+
+## 2027-01-07, a second review, at f4f1a73
+No new bug was found. The one above is still there, since no code has changed.
+
+### For the owner to decide
+These aren't counted as bugs. Each is a known gap, could be what's wanted, or needs a closed pipe.
+- **The default sun can hide all of the violet ground too.** Take a lot that's 20 cells wide and 30
+  deep, with `--street-wall 3000 --street-slope 3 --cap 3000`, and a design of 9000 on every cell.
+  It's three times the allowed height, and its picture has no violet, because that ground is off the
+  map. So the first review's question applies to ordinary city lots, and not just to a winter sun.
+- **Two designs' pictures that are pasted into one web page show the wrong violet ground.** Save the
+  README's tower with `--sun-azimuth 240` and with `120`, and `cat` both into one HTML file. In
+  Chromium, the second has about 20,500 violet pixels, where it has 2,400 by itself, and so blames
+  the tower for shade that the zoning allows. Each file is right alone, and in an `<img>`. Should
+  they be safe to paste together, as for a hearing's handout?
+- **Of an option that's given twice, only the last counts, with no warning.**
+  `--proposal bad.csv --proposal ok.csv` prints `complies` and exits with 0, and the report doesn't
+  say which file it checked. Should a second design be refused?
+- **A limit for a kind of side that the plan doesn't have is ignored, with no warning.** If every
+  edge is marked `I`, the street's plane, `--street-setback 5` and `--rear-setback 5` do nothing,
+  and every cell gets the cap. One wrong letter along the rear would lose its setback that way.
+- **A picture can say "Does not comply" and give no reason.** If only `--far` is broken, nothing is
+  hatched, and the legend doesn't mention the ratio. A neighbor may see only the picture.
+- **`-o /dev/stdout | head` on a large picture exits with 3 and a message,** where README.md says
+  that a reader who stops early ends it quietly with 141.
+
+### What was tried, and was right
+- 30 generated designs as Chromium draws them, with suns from 0° to 90° up. About 11,500 pixels of
+  sunlit, shaded and violet ground all agreed with rays to the sun.
+- Single cells that are 1 cm too high, on lots from 600 to 300,000 cells wide. All 210 showed. Also
+  pictures of a lot of one cell, an empty design, a cap of 0 and a street wall of 0.
+- 300 lots that were turned, mirrored and moved, along with the sun, kept their tables and colors.
+  With cells a third as wide, none lost floor area.
+- Empty, missing and misspelled options, swapped files, a design with semicolons or bare CRs, a plan
+  typed at a terminal, non-blocking pipes, and a writer or a reader that waits 75 seconds.
+- A save that's interrupted, killed or over the file size limit keeps the old picture. Twenty saves
+  at once leave a whole one. The plan survives `-o` by way of `/dev/stdin`, `/dev/stdout` and
+  `/dev/fd/3`, and `-o /dev/stdout >> log` keeps what the log had.
+- Lots of 4 and 16 million cells, whose time grows in step with their size. The larger took 2
+  seconds for the table, 8 for a design, and 17 seconds and 2.3 GB for a picture of 284 MB. The
+  smaller one's picture was 85 MB, and took Chromium 50 seconds. A round lot of 4.5 million cells
+  took 11 seconds for its table.
