@@ -1,11 +1,7 @@
 # Notes
 
 ## Open questions about the spec
-- **Should `--coverage` cut the upper floors too?** The ticket cuts only floor 1 of the envelope's
-  table. Where the limit is below floor 2's cells, that would leave floor 2 larger than floor 1,
-  which SPEC.md and rule 5 forbid. So we cut every floor to the number allowed. Floors of 12 and 6
-  cells on a 12-cell lot become 3 and 3 at 25%, and not 3 and 6. If no cell is allowed, no floor is
-  listed.
+None.
 
 ## Rules that must always hold
 1. A cell's allowed height is the lowest of the limits that apply to it: never more, and never less.
@@ -25,7 +21,8 @@
 12. Without a design, `--coverage` changes only the table, and never the CSV or the picture. Nothing
     else that's added for designs changes an answer or a picture of a run without one.
 13. The ground floor in the envelope's table never covers more of the lot than `--coverage` allows,
-    and is cut no further than that needs.
+    and is cut no further than that needs. The limit cuts the upper floors too, to the same number
+    of cells.
 
 ## Other rules
 ### The envelope
@@ -43,6 +40,7 @@
   that's 8.99 m high has two.
 - `--coverage` allows that percent of the lot's cells, setbacks included, rounded down to whole
   cells. The line after the table gives that area, even if the envelope has no room for so much.
+  If no cell is allowed, no floor is listed.
 
 ### A design
 - Rows and columns count from 1 in the design's file, and not in the plan.
