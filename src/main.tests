@@ -939,3 +939,62 @@ test "no coverage changes a lot's CSV or its picture" (seed: u16, limit: Permill
     expect read_file("a.svg") == read_file("b.svg")
   })
 }
+
+const corner_plan: Str = embed "../examples/corner.txt"
+const tower: Str = embed "../examples/tower.csv"
+
+const corner_rules = "--street-setback 2 --side-setback 3 --rear-setback 6 --street-wall 1200"
+  + " --street-slope 1.5 --wide-slope 2.5 --rear-slope 1 --cap 2400"
+
+const off_map = "Shadow runs off the map"
+
+fn design_map(lot: Str, design: Str, options: Str) -> SavedMap {
+  expect check(lot, design, "{options} -o map.svg").exit_code is 0 | 4
+  SavedMap(read_file("map.svg") else panic("the picture wasn't saved"))
+}
+
+test "a design of three times the allowed height shows all of its violet" with scenarios {
+  lot = " {"R".repeat(20)}\n" + "I{"#".repeat(20)}I\n".repeat(30) + " {"S".repeat(20)}\n"
+  design = ("9000,".repeat(19) + "9000\n").repeat(30)
+  options = "--street-wall 3000 --street-slope 3 --cap 3000 --floor-height 3000"
+  stdout = """
+    floor  from cm  to cm  cells  area m²
+        1        0   3000    600   600.00
+        2     3000   6000    600   600.00
+        3     6000   9000    600   600.00
+    total                   1800  1800.00
+
+    lot area: 600.00 m²
+    floor area ratio: 3.000
+    coverage: 100.0%
+    breaks cap on 600 cells, by up to 6000 cm (row 1, column 1)
+    breaks street plane on 400 cells, by up to 6000 cm (row 30, column 1)
+    does not comply
+
+    """
+  with_tool(() => {
+    expect check(lot, design, options) == CommandResult { exit_code: 4, stdout }
+
+    // The shadow is 90 m long, so it ends 63.64 m east and south of the lot's far corner.
+    map = design_map(lot, design, options)
+    expect map.in_extra_shadow([(83.6, 93.6), (83.7, 93.7)]) == [true, false]
+    expect map.view().holds(0, 0) and map.view().holds(83.7, 93.7)
+    expect not map.says(off_map)
+  })
+}
+
+test "README.md's tower keeps its violet at a winter noon" with scenarios {
+  with_tool(() => {
+    // The tower is 30 m high, so its shadow ends 61.5 m north of its north wall, at row 16.
+    map = design_map(corner_plan, tower, "{corner_rules} --sun-azimuth 180 --sun-altitude 26")
+    expect map.in_extra_shadow([(26.0, -46.4), (26.0, -46.6)]) == [true, false]
+    expect map.view().holds(26, -46.6) and not map.says(off_map)
+  })
+}
+
+test "an envelope's picture says so when a low sun's shadow runs off it" with scenarios {
+  with_tool(() => {
+    expect save_map(corner_rules, corner_plan, 180, 26).says(off_map)
+    expect not save_map(corner_rules, corner_plan, 240, 50).says(off_map)
+  })
+}

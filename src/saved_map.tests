@@ -89,6 +89,10 @@ pub fn SavedMap.view(self) -> View {
   View { left: numbers[0], top: numbers[1], size: numbers[2] }
 }
 
+pub fn View.holds(self, x: F64, y: F64) -> Bool {
+  @left <= x <= @left + @size and @top <= y <= @top + @size
+}
+
 // How far east and south each cell's shadow reaches.
 pub fn SavedMap.shadows(self) -> Map<(Int, Int), (F64, F64)> {
   var shadows = Map<(Int, Int), (F64, F64)>()
@@ -126,6 +130,8 @@ pub fn SavedMap.labels(self) -> List<(Text, Int)> {
     .filter(tag => tag.contains(" x="))
     .map(tag => (Text(tag.cut('>').1 else panic("a tag ends")), whole(attribute(tag, "x"))))
 }
+
+pub fn SavedMap.says(self, words: Str) -> Bool { @labels().any(((label, _)) => label == words) }
 
 // The scale bar's length in pixels, and the meters that it's labeled with.
 pub fn SavedMap.scale_bar(self) -> (F64, F64) {
