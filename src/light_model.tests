@@ -81,3 +81,18 @@ pub fn Scene.hides(self, x: F64, y: F64, slack: F64) -> Bool {
     enters <= leaves
   })
 }
+
+// Where the corners of each roof fall on the ground, if no shadow is more than `longest` cells.
+pub fn Scene.shadow_corners(self, longest: F64) -> List<(F64, F64)> {
+  (sun_x, sun_y) = toward_sun(@azimuth)
+  var corners = List<(F64, F64)>()
+  for (x, y), height in @heights {
+    if height == 0 { continue }
+    length = min(F64(height) / F64(@cell_size) / F64(@altitude).to_radians().tan(), longest)
+    for (u, v) in [(x, y), (x + 1, y), (x, y + 1), (x + 1, y + 1)] {
+      corners.push((F64(u) - length * sun_x, F64(v) - length * sun_y))
+    }
+  }
+
+  corners
+}

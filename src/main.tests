@@ -998,3 +998,68 @@ test "an envelope's picture says so when a low sun's shadow runs off it" with sc
     expect not save_map(corner_rules, corner_plan, 240, 50).says(off_map)
   })
 }
+
+// The longer side of the rectangle around the lot, in cells.
+fn longer_side(heights: Map<(Int, Int), Int>) -> F64 {
+  F64(1 + (heights.keys().map(((x, y)) => max(x, y)).max() else panic("a lot has a cell")))
+}
+
+test "any picture says that its shadow runs off the map exactly when it does" (
+  seed: u16,
+  design_seed: u16?,
+  azimuth: Bearing,
+  altitude: Elevation,
+) with scenarios {
+  case = Case(seed)
+  heights = if design_seed is some(given) { case.design(given) } else { case.heights() }
+  scene = Scene { heights, cell_size: case.cell_size, azimuth, altitude, ramp: [] }
+  with_tool(() => {
+    map = if design_seed is none {
+      save_map(case.options(), case.plan(), azimuth, altitude)
+    } else {
+      save_design(case, heights, azimuth, altitude)
+    }
+
+    // A shadow that ends within a thousandth of a cell of the map's edge can go either way.
+    is_said = map.says(off_map)
+    view = map.view().widened(if is_said { -0.001 } else { 0.001 })
+    expect is_said == scene.shadow_corners(longest: 1e9).any(((x, y)) => not view.holds(x, y))
+  })
+}
+
+test "any design that's too high has its shadow on the map, up to five times the lot's length" (
+  seed: u16,
+  design_seed: u16,
+  pick: u16,
+  azimuth: Bearing,
+  altitude: Elevation,
+) with scenarios {
+  case = Case(seed)
+  var design = case.design(design_seed)
+  cell = design.keys()[Int(pick) % design.size]
+  design[cell] = max(design[cell], case.heights()[cell] + 1)
+  scene = Scene { heights: design, cell_size: case.cell_size, azimuth, altitude, ramp: [] }
+  with_tool(() => {
+    view = save_design(case, design, azimuth, altitude).view()
+    for (x, y) in scene.shadow_corners(5 * longer_side(design)) { expect view.holds(x, y) }
+    for (x, y), _ in design {
+      expect view.holds(F64(x), F64(y)) and view.holds(F64(x + 1), F64(y + 1))
+    }
+
+    // However low the sun is, the lot doesn't shrink any further.
+    expect view.size < 7 * longer_side(design)
+  })
+}
+
+test "a map with no cell too high stays close to the lot, whatever the verdict" with scenarios {
+  // The lot is 4 m deep, and the map has room for 2.4 m of shadow and a margin of 12%.
+  options = "{block_rules} --sun-azimuth 0 --sun-altitude 5"
+  with_tool(() => {
+    view = save_map(block_rules, block, 0, 5).view()
+    expect (view.size - 6.4 * 1.12).abs() < 0.001
+    for limits in ["", "--far 0", "--coverage 0"] {
+      map = design_map(block, low_design, "{options} {limits}")
+      expect map.view() == view and map.says(off_map)
+    }
+  })
+}

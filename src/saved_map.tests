@@ -93,6 +93,10 @@ pub fn View.holds(self, x: F64, y: F64) -> Bool {
   @left <= x <= @left + @size and @top <= y <= @top + @size
 }
 
+pub fn View.widened(self, margin: F64) -> View {
+  View { left: @left - margin, top: @top - margin, size: @size + 2 * margin }
+}
+
 // How far east and south each cell's shadow reaches.
 pub fn SavedMap.shadows(self) -> Map<(Int, Int), (F64, F64)> {
   var shadows = Map<(Int, Int), (F64, F64)>()
