@@ -19,10 +19,11 @@ None.
 10. Every limit that a design breaks is listed, and no other.
 11. A design that's refused gets no report and no picture.
 12. Without a design, `--coverage` changes only the table, and never the CSV or the picture. Nothing
-    else that's added for designs changes an answer or a picture of a run without one.
+    else that's added just for designs changes an answer or a picture of a run without one.
 13. The ground floor in the envelope's table never covers more of the lot than `--coverage` allows,
     and is cut no further than that needs. The limit cuts the upper floors too, to the same number
     of cells.
+14. A picture never leaves out a ground shadow without saying so.
 
 ## Other rules
 ### The envelope
@@ -71,7 +72,10 @@ None.
 - The map's colors run from the ground to the tallest cell that it shows, so they differ between
   maps.
 - The legend gives the sun's angles to two decimals, and the key's heights down to the centimeter.
-- A long shadow runs off the map.
+- Unless a cell is too high, the map has room for a shadow 0.6 times as long as the longer side of
+  the rectangle around the lot. That goes for a design that breaks only the ratio or the coverage.
+- `Shadow runs off the map` goes by the shadow that's drawn, so in a design's picture it's the
+  design's and not the envelope's.
 - A design's hatched cells are outlined too, so that one shows even if it's smaller than a pixel.
   Where such cells are scattered that finely, the outlines merge and hide most of the shading.
 - The legend's verdict counts the ratio and the coverage, so a design can fail with nothing hatched.

@@ -45,7 +45,8 @@ Planes go by whole cells of distance, so near a corner or a slanted side, a heig
 cell's rise below the true plane. Smaller cells reduce the floor area that this costs.
 
 In the picture, a building doesn't shade its own roofs: one that's behind a taller wing still looks
-sunlit. The shadow is drawn on the ground only.
+sunlit. The shadow is drawn on the ground only. If any of it is outside the map, the legend says
+`Shadow runs off the map`.
 
 It exits with 1 for a mistake in the plan or the design, 2 for a wrong option or a file that can't
 be read, 3 if the output can't be written, and 4 if the design doesn't comply. If its reader stops
@@ -99,6 +100,9 @@ design's file. A design that breaks none ends with `complies`.
 The picture shows the design and the verdict. Cells above their allowed height are hatched. Ground
 that the design shades, but the envelope would neither cover nor shade, is violet.
 
+If a cell is too high, the map widens to hold the design's whole shadow, up to five times the longer
+side of the rectangle around the lot. Of a longer shadow, it holds that much.
+
 ## What's proved, and what's tested
 Proved, for any plan's text and any zoning:
 - A plan is accepted exactly when it has a cell, uses only the marks above, keeps them within a
@@ -149,9 +153,10 @@ Only tested:
   on its last line. It's compared with a plain model's, on generated designs and limits.
 - All of the picture. The tests read the saved SVG back, for generated lots, suns and cell sizes.
   They compare each cell's color with a plain model's, and check the shadows, the compass, the lot
-  lines, the scale bar and that the legend fits. For a design, they check the hatched cells, and
-  compare the violet ground with rays to the sun. The outer walls and the height key are checked by
-  examples. No test renders the picture.
+  lines, the scale bar, the note that a shadow runs off the map, and that the legend fits. For a
+  design, they check the hatched cells and the map's extent, and compare the violet ground with rays
+  to the sun. The outer walls and the height key are checked by examples. No test renders the
+  picture.
 - The messages' words, a refusal's reason and column in a design, the other exit codes, and that the
   picture is saved whole.
 - That the picture never replaces the plan or the design. It's proved that a check comes before

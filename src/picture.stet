@@ -8,6 +8,7 @@ import ./relief { Relief, Sun, ramp }
 import ./zoning { Centimeters, Column }
 
 const map_pixels = 720
+const line_pixels = 20  // from one line of the legend to the next
 const paper = "#f7f4ee"
 const ink = "#2b2f38"
 const shadow_color = "#27325c"
@@ -102,7 +103,7 @@ fn ground_shadow(levels: [Run<Centimeters>], relief: Relief, frame: Frame) -> Li
     if run.value == 0 { continue }
     (x, width) = if sun.x <= 0 { (run.x, run.width) } else { (run.x + run.width, -run.width) }
     (y, depth) = if sun.y <= 0 { (run.y, 1) } else { (run.y + 1, -1) }
-    reach = relief.shadow(run.value, 2 * frame.size)
+    reach = frame.reach(run.value, relief)
     pieces.push("M{x} {y}h{width}l{point(reach)}v{depth}h{-width}l{point(-reach)}z")
   }
 
@@ -140,7 +141,6 @@ fn too_high(design: [Column], envelope: [Column]) -> List<Column> {
 // The ground that the design shades, and the envelope would neither cover nor shade. Only a cell
 // that's too high can cast such a shadow. The envelope's shadow takes in the ground that it covers.
 fn extra_shadow(over: [Column], envelope: [Column], relief: Relief, frame: Frame) -> Html {
-  if over.all(column => column.height == 0) { return "" }
   field = Field(envelope)
   cast = ground_shadow(runs(field, over, column => column.height), relief, frame)
   allowed = ground_shadow(runs(field, envelope, column => column.height), relief, frame)
@@ -190,17 +190,37 @@ fn lot_line(field: Field, side: Side) -> Html {
 // The square of ground that the map shows.
 data Frame { corner: Vec2, size: F32 }
 
-// Fits the lot and its shadow, unless that's so long that the lot would be hard to see.
-fn frame_around(field: Field, relief: Relief) -> Frame {
+fn Frame.holds(self, at: Vec2) -> Bool {
+  offset = at - @corner
+  0 <= offset.x <= @size and 0 <= offset.y <= @size
+}
+
+// How far a block's shadow is drawn. A longer one is cut off well outside the map.
+fn Frame.reach(self, height: Centimeters, relief: Relief) -> Vec2 {
+  relief.shadow(height, 2 * @size)
+}
+
+// Every block is on the map, so all of its shadow is if the far end is.
+fn Frame.holds_shadows(self, levels: [Run<Centimeters>], relief: Relief) -> Bool {
+  levels.all(run => {
+    end = vec2(F32(run.x), F32(run.y)) + @reach(run.value, relief)
+    @holds(end) and @holds(end + vec2(F32(run.width), 1))
+  })
+}
+
+// Fits the lot and its shadow, unless that's so long that the lot would be hard to see. If a cell
+// is too high, the shadow matters more, since its far end is what the zoning wouldn't allow.
+fn frame_around(field: Field, relief: Relief, is_too_high: Bool) -> Frame {
   lot = vec2(F32(field.right - field.left), F32(field.bottom - field.top))
-  shadow = relief.shadow(relief.tallest, lot.max_abs_component() * 0.6)
+  longest = lot.max_abs_component() * if is_too_high { 5 } else { 0.6 }
+  shadow = relief.shadow(relief.tallest, longest)
   size = (lot + shadow.abs()).max_abs_component() * 1.12
   Frame { corner: (lot + shadow - vec2(size, size)) / 2, size }
 }
 
 fn label(x: Int, y: Int, text: Str) -> Html { "<text x='{x}' y='{y}'>{text}</text>" }
 
-fn height_key(tallest: Int, subject: Subject) -> Html {
+fn height_key(tallest: Int, subject: Subject, length: Int) -> Html {
   if tallest == 0 { return label(0, 12, subject.no_heights) }
   var stops = List<Html>()
   for at, color in ramp {
@@ -208,11 +228,11 @@ fn height_key(tallest: Int, subject: Subject) -> Html {
   }
 
   ticks = [0, 1, 2, 3, 4].map(
-    quarter => label(32, 215 - 45 * quarter, meters(tallest * quarter / 4 * 10))
+    quarter => label(32, 35 + length - length * quarter / 4, meters(tallest * quarter / 4 * 10))
   )
   """
     <linearGradient id="ramp" x1="0" y1="1" x2="0" y2="0">{stops}</linearGradient>
-    {label(0, 12, subject.heights)}<rect y="30" width="22" height="180" fill="url(#ramp)"/>{ticks}
+    {label(0, 12, subject.heights)}<rect y="30" width="22" height="{length}" fill="url(#ramp)"/>{ticks}
     """
 }
 
@@ -247,15 +267,16 @@ fn ground_key(sides: [Side], subject: Subject) -> List<Html> {
   rows
 }
 
-fn compass(sun: Sun) -> Html {
+fn compass(sun: Sun, runs_off: Bool) -> Html {
   at = sun.bearing() * 34
+  note: Html = if runs_off { label(0, 104 + line_pixels, "Shadow runs off the map") } else { "" }
   """
     <g transform="translate(42 42)">
       <circle r="34" fill="none" stroke="#b9b5ab"/><path d="M0 -22l7 30l-7 -6l-7 6z"/>
       <text y="-42" text-anchor="middle">N</text>
       <circle cx="{at.x.to_fixed(1)}" cy="{at.y.to_fixed(1)}" r="7" fill="#f5b21a"/>
     </g>
-    {label(0, 104, "Sun at {degrees(sun.azimuth)}, {degrees(sun.altitude)} up")}
+    {label(0, 104, "Sun at {degrees(sun.azimuth)}, {degrees(sun.altitude)} up")}{note}
     """
 }
 
@@ -263,7 +284,7 @@ fn compass(sun: Sun) -> Html {
 fn scale_bar(frame: Frame, cell_size: Int) -> Html {
   pixels_per_millimeter = F32(map_pixels) / (frame.size * F32(cell_size * 10))
   var length = 1
-  for power in 0..=12 {
+  for power in 0..=13 {
     for multiple in [1, 2, 5] {
       candidate = multiple * 10.pow(power)
       if F32(candidate) * pixels_per_millimeter <= 170 { length = candidate }
@@ -289,7 +310,9 @@ pub fn draw(
   relief: Relief,
   proposal: Proposal? = none,
 ) -> Text {
-  frame = frame_around(field, relief)
+  over = if proposal is some(judged) { too_high(columns, judged.envelope) } else { [] }
+  is_too_high = over.any(column => column.height > 0)
+  frame = frame_around(field, relief, is_too_high)
   var subject = Subject.envelope
   var subtitle: Html = ""
   var ground_marks: Html = ""
@@ -297,18 +320,23 @@ pub fn draw(
   if proposal is some(judged) {
     subject = :design
     subtitle = verdict(judged.complies)
-    over = too_high(columns, judged.envelope)
-    ground_marks = extra_shadow(over, judged.envelope, relief, frame)
+    if is_too_high {
+      ground_marks = extra_shadow(over, judged.envelope, relief, frame)
+    }
+
     roof_marks = marks(over, frame)
   }
 
-  // Where the legend's parts begin. A design's has more to fit in.
-  (heights_y, ground_y, compass_y, scale_y) = match subject {
-    :envelope => (68, 312, 510, 660)
-    :design => (78, 310, 544, 674)
+  levels = runs(field, columns, column => column.height)
+  runs_off = not frame.holds_shadows(levels, relief)
+
+  // Where the legend's parts begin. A design's is full, so its height key shrinks to make room.
+  below = if runs_off { line_pixels } else { 0 }
+  (heights_y, key_length, ground_y, compass_y, scale_y) = match subject {
+    :envelope => (68, 180, 312, 510, 660)
+    :design => (78, 180 - below, 310 - below, 544 - below, 674)
   }
 
-  levels = runs(field, columns, column => column.height)
   view = "{frame.corner.x} {frame.corner.y} {frame.size} {frame.size}"
   picture: Html = """
     <svg xmlns="http://www.w3.org/2000/svg" width="940" height="{map_pixels}" viewBox="0 0 940 {map_pixels}">
@@ -324,9 +352,9 @@ pub fn draw(
     <g transform="translate({map_pixels} 0)" font-family="sans-serif" font-size="14" fill="{ink}">
     <rect width="220" height="100%" fill="#fff"/>
     <text x="24" y="42" font-size="18" font-weight="bold">{subject.title}</text>{subtitle}
-    <g transform="translate(24 {heights_y})">{height_key(relief.tallest, subject)}</g>
+    <g transform="translate(24 {heights_y})">{height_key(relief.tallest, subject, key_length)}</g>
     <g transform="translate(24 {ground_y})">{ground_key(sides, subject)}</g>
-    <g transform="translate(24 {compass_y})">{compass(relief.sun)}</g>
+    <g transform="translate(24 {compass_y})">{compass(relief.sun, runs_off)}</g>
     <g transform="translate(24 {scale_y})">{scale_bar(frame, relief.cell_size)}</g>
     </g>
     </svg>

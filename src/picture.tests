@@ -69,13 +69,13 @@ test "the map has room for a short shadow, wherever it falls" {
   field = Field([0, 9].map(at => Column { cell: Cell { x: at, y: at }, height: 500 }))
   sun = Sun { azimuth: F32(45 * each(0..8)), altitude: 45 }
   relief = Relief { sun, cell_size: 100, tallest: 500 }
-  frame = frame_around(field, relief)
+  frame = frame_around(field, relief, is_too_high: each(false, true))
   tip = vec2(each(0.0, 10.0), each(0.0, 10.0)) - sun.bearing() * 5 - frame.corner
   expect 0 < tip.x < frame.size and 0 < tip.y < frame.size
 }
 
 test "the key's heights rise with its colors, from the bottom to the top" {
-  key = height_key(1200, :envelope).into_text()
+  key = height_key(1200, :envelope, 180).into_text()
   expect key.contains(`x1="0" y1="1" x2="0" y2="0"`)
   expect key.contains("<stop offset='0%' stop-color='{css(ramp[0])}'/>")
   expect key.contains("<stop offset='100%' stop-color='{css(ramp[4])}'/>")
@@ -95,6 +95,21 @@ test "the scale bar is true to the map" {
     == "<rect width='120.0' height='4'/><text x='0' y='22'>5 m</text>"
 }
 
+test "the widest map still has a scale bar that's long enough to use" {
+  field = Field([0, 999_999].map(x => Column { cell: Cell { x, y: 0 }, height: 1 }))
+  relief = Relief { sun: Sun { azimuth: 270, altitude: 0 }, cell_size: 1_000_000, tallest: 1 }
+  expect scale_bar(frame_around(field, relief, is_too_high: true), 1_000_000).text()
+    == "<rect width='107.1' height='4'/><text x='0' y='22'>10000000000 m</text>"
+}
+
+test "only the shadows that are cast count, and not the one that the tallest cell could cast" {
+  // The map ends 3.48 cells east of the lot, and the tower's shadow is 5 cells long.
+  expect not SavedMap(drawn([500, 0, 0, 0, 0], west)).says("Shadow runs off the map")
+  expect not SavedMap(drawn([0, 0, 500, 0, 0], west)).says("Shadow runs off the map")
+  expect SavedMap(drawn([0, 0, 0, 500, 0], west)).says("Shadow runs off the map")
+  expect not SavedMap(drawn([0], Sun { ..west, altitude: 0 })).says("Shadow runs off the map")
+}
+
 test "all of the legend fits in the picture, for a lot of any size under any sun" (
   height: zoning.Centimeters,
   cell_size: zoning.Spacing,
@@ -105,7 +120,9 @@ test "all of the legend fits in the picture, for a lot of any size under any sun
   columns = [0, each(1, 999_999)].map(x => Column { cell: Cell { x, y: 0 }, height })
   sides = Kind.all.map(kind => Side { kind, left: 0, top: 0, right: 0, bottom: 1 })
   relief = Relief { sun, cell_size, tallest: height }
-  proposal = if each(false, true) { Proposal { envelope: columns, complies: false } } else { none }
+  allowed = each(height, 0)
+  envelope = columns.map(column => Column { ..column, height: allowed })
+  proposal = if each(false, true) { Proposal { envelope, complies: false } } else { none }
   map = SavedMap(draw(Field(columns), columns, sides, relief, proposal))
   for (words, x) in map.labels() { expect F64(x) + 7.5 * F64(words.char_count()) <= room }
 
