@@ -626,7 +626,8 @@ test "a cell that's too low for a floor still covers the ground" with scenarios 
 
     """
   with_tool(() => {
-    expect check(notched, design, options) == CommandResult { exit_code: 4, stdout }
+    expect check(notched, design, options)
+      == CommandResult { exit_code: 4, stdout, stderr: warning_for(3, "0") }
   })
 }
 
@@ -1061,5 +1062,54 @@ test "a map with no cell too high stays close to the lot, whatever the verdict" 
       map = design_map(block, low_design, "{options} {limits}")
       expect map.view() == view and map.says(off_map)
     }
+  })
+}
+
+fn warning_for(row: Int, entry: Str) -> Text {
+  "envelope: warning: row {row} of the design has no newline at its end,"
+    + " so its last entry, \"{entry}\", may be cut off\n"
+}
+
+test "a design that's cut off in its last entry still complies, but with a warning" with scenarios {
+  stdout = """
+    floor  from cm  to cm  cells  area m²
+        1        0    300     11    11.00
+        2      300    600     11    11.00
+        3      600    900      6     6.00
+    total                     28    28.00
+
+    lot area: 12.00 m²
+    floor area ratio: 2.334
+    coverage: 100.0%
+    complies
+
+    """
+  with_tool(() => {
+    expect check(block, "900,900,900\n900,900,900\n750,750,750\n600,600,90", block_rules)
+      == CommandResult { stdout, stderr: warning_for(4, "90") }
+  })
+}
+
+test "a whole design with no last newline gets the warning too, whatever its verdict"
+    with scenarios {
+  design = "900,900,900\n900,900,900\n750,750,750\n600,600,900"
+  stdout = """
+    floor  from cm  to cm  cells  area m²
+        1        0    300     12    12.00
+        2      300    600     12    12.00
+        3      600    900      7     7.00
+    total                     31    31.00
+
+    lot area: 12.00 m²
+    floor area ratio: 2.584
+    coverage: 100.0%
+    breaks street plane on 1 cell, by up to 300 cm (row 4, column 3)
+    does not comply
+
+    """
+  with_tool(() => {
+    expect check(block, design, block_rules)
+      == CommandResult { exit_code: 4, stdout, stderr: warning_for(4, "900") }
+    expect check(block, "{design}\n", block_rules) == CommandResult { exit_code: 4, stdout }
   })
 }
