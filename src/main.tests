@@ -1113,3 +1113,49 @@ test "a whole design with no last newline gets the warning too, whatever its ver
     expect check(block, "{design}\n", block_rules) == CommandResult { exit_code: 4, stdout }
   })
 }
+
+type Span = Int where 1 <= it <= 3
+
+test "a design that's cut off at any byte is refused or warned about, and a whole one isn't" (
+  seed: u16,
+  width: Span,
+  depth: Span,
+  has_mark: Bool,
+  has_returns: Bool,
+) with scenarios {
+  var rng = random.new(seed)
+  entries = ["", "0", "90", "0600", "1000000"]
+  rows = List.filled_by(depth, _ => List.filled_by(width, _ => Text(entries[rng.below(5)])))
+  lot = " {"R".repeat(width)}\n" + "I{"#".repeat(width)}I\n".repeat(depth) + " {"S".repeat(width)}"
+  (mark, newline) =
+    (if has_mark { "\u{feff}" } else { "" }, if has_returns { "\r\n" } else { "\n" })
+  whole = mark + rows.map(row => row.join(",") + newline).join("")
+
+  // Only a cut in the last entry leaves the lot's rows and columns.
+  last = rows[depth - 1][width - 1]
+  last_start = whole.size - newline.size - last.size
+  with_tool(() => {
+    expect check(lot, whole, block_rules).stderr == ""
+    for size in 0..whole.size {
+      scenarios.write_file("design.csv", whole.bytes[..size])
+      cut = run_command("lot.txt --proposal design.csv {block_rules}")
+      kept = size - last_start
+      if 0 <= kept <= last.size and (width > 1 or kept > 0) {
+        ended = check(lot, "{whole[..size]}\n", block_rules)
+        expect cut == CommandResult { ..ended, stderr: warning_for(depth, last[..kept]) }
+      } else {
+        expect cut.exit_code == 1 and cut.stdout == "" and not cut.stderr.contains("warning")
+      }
+    }
+  })
+}
+
+test "the warning leaves the picture alone, and is printed even if that can't be saved"
+    with scenarios {
+  cut = low_design.trim_end()
+  with_tool(() => {
+    expect design_map(block, cut, block_rules) == design_map(block, low_design, block_rules)
+    unsaved = check(block, cut, "{block_rules} -o nowhere/a.svg")
+    expect unsaved.exit_code == 3 and unsaved.stderr.starts_with(warning_for(4, "300"))
+  })
+}
