@@ -24,6 +24,7 @@ None.
     and is cut no further than that needs. The limit cuts the upper floors too, to the same number
     of cells.
 14. A picture never leaves out a ground shadow without saying so.
+15. A design that's cut off anywhere is either refused or warned about.
 
 ## Other rules
 ### The envelope
@@ -47,8 +48,10 @@ None.
 - Rows and columns count from 1 in the design's file, and not in the plan.
 - A refusal names the first wrong or missing row. If that row has the right number of entries, it
   names the first wrong one's column too. A blank line after the last row is a row too many.
-- An empty last row with no newline is a missing row, so a design that was cut off never complies.
-  On a lot that's one cell wide, write a 0 there, or end the row with a newline.
+- An empty last row with no newline is a missing row. On a lot that's one cell wide, write a 0
+  there, or end the row with a newline.
+- The warning about a last row with no newline quotes the entry as it's written, even if it's empty.
+  It's printed as soon as the design is accepted, so a run that then can't save or print has it too.
 - An entry may have leading zeros, but no sign, space or quotes. Outside the lot, it's empty or 0.
 - Broken limits are listed in this order: the cap, the setback and then the plane of the street, the
   wide street, the side and the rear, the floor area ratio, and the coverage.

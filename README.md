@@ -97,6 +97,11 @@ After the design's floor table and an empty line, it prints:
 Each broken limit gets a line, which names the cell that's furthest over it by its place in the
 design's file. A design that breaks none ends with `complies`.
 
+A design that's cut off in its last entry, as from `900` to `90`, can't be told from a whole one
+with no final newline, which some spreadsheets write. So it's checked as it stands, and may comply.
+Any accepted design that doesn't end with a newline gets a warning on standard error, which names
+its last row and quotes its last entry. A design that's cut off anywhere else is refused.
+
 The picture shows the design and the verdict. Cells above their allowed height are hatched. Ground
 that the design shades, but the envelope would neither cover nor shade, is violet.
 

@@ -160,3 +160,15 @@ pub fn parse(csv: Str, lot: Lot) -> Design {
   columns = lot.cells.map(cell => Column { cell, height: built.get((cell.x, cell.y)) else 0 })
   Design { columns, left: ground.left, top: ground.top }
 }
+
+// A file that's cut off in its last entry looks like a whole one with no last newline, which some
+// spreadsheets write. So `parse` accepts both, and this is the warning for a design that it
+// accepts.
+pub fn cut_off_warning(csv: Str) -> Text? {
+  if csv.ends_with("\n") { return none }
+  lines = csv.lines()
+  row = lines.last() else panic("a design has a row")
+  entry = row.cut_last(',').1 else row
+  "row {lines.size} of the design has no newline at its end,"
+    + " so its last entry, \"{entry}\", may be cut off"
+}

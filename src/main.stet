@@ -96,10 +96,15 @@ fn Input.lot(self) -> lots.Lot {
   lots.parse(@bytes.utf8_lossy()) catch e { fail Failure { exit_code: 1, message: e.message() } }
 }
 
+// Prints a warning if the design may be cut off.
 fn Input.design(self, lot: lots.Lot) -> Design {
-  designs.parse(@bytes.utf8_lossy(), lot) catch e {
-    fail Failure { exit_code: 1, message: e.message() }
+  csv = @bytes.utf8_lossy()
+  design = designs.parse(csv, lot) catch e { fail Failure { exit_code: 1, message: e.message() } }
+  if designs.cut_off_warning(csv) is some(warning) {
+    io.print_error("envelope: warning: {warning}")
   }
+
+  design
 }
 
 // A pipe doesn't say which file it came from, so a file is also known by what it holds.

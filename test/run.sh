@@ -32,3 +32,11 @@ for case in "600 0" "601 4"; do
   test "$code" = 3
   grep -q 'the output is incomplete' err
 done
+
+# A design with no last newline gets one line of warning, and passes even if that line is lost.
+printf '0,0\n0,60' > design
+"$PROGRAM" lot $rules --proposal design > out 2> err
+test "$(wc -l < err)" -eq 1
+grep -q 'row 2 .*"60", may be cut off$' err
+"$PROGRAM" lot $rules --proposal design 2> /dev/full > unwarned
+cmp out unwarned
