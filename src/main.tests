@@ -1159,3 +1159,24 @@ test "the warning leaves the picture alone, and is printed even if that can't be
     expect unsaved.exit_code == 3 and unsaved.stderr.starts_with(warning_for(4, "300"))
   })
 }
+
+const second_design = CommandResult {
+  exit_code: 2,
+  stderr: "envelope: --proposal can only be given once (see --help)\n",
+}
+
+fn write_designs() {
+  scenarios.write_file("lot.txt", block)
+  scenarios.write_file("bad.csv", "900,900,900\n900,900,900\n750,750,750\n600,600,900\n")
+  scenarios.write_file("ok.csv", low_design)
+}
+
+test "a second design is refused, even if it's the same file" with scenarios {
+  with_tool(() => {
+    write_designs()
+    expect run_command("lot.txt {block_rules} --proposal bad.csv --proposal ok.csv -o map.svg")
+      == second_design
+    expect run_command("--proposal=ok.csv lot.txt {block_rules} --proposal ok.csv") == second_design
+    expect read_file("map.svg") is none
+  })
+}
