@@ -1180,3 +1180,58 @@ test "a second design is refused, even if it's the same file" with scenarios {
     expect read_file("map.svg") is none
   })
 }
+
+test "however designs are given, no verdict leaves one of them out" (seed: u16, count: Span)
+    with scenarios {
+  var rng = random.new(seed)
+  names = List.filled_by(count, _ => Text(["ok.csv", "bad.csv"][rng.below(2)]))
+  var words = names.map(name => "--proposal{[" ", "="][rng.below(2)]}{name}")
+  words.extend(["lot.txt", "--street-wall 600", "--street-slope 1.5", "--cap 900", "-o map.svg"])
+  rng.shuffle(edit words)
+  with_tool(() => {
+    write_designs()
+    checked = run_command(words.join(" "))
+    if count == 1 {
+      expect checked.exit_code == if names[0] == "ok.csv" { 0 } else { 4 }
+    } else {
+      expect checked == second_design and read_file("map.svg") is none
+    }
+  })
+}
+
+test "of any other option that's given twice, the last counts" with scenarios {
+  (option, first, last) = each(
+    ("--street-wall", "100", "500"),
+    ("--street-slope", "0.1", "1"),
+    ("--wide-slope", "0.1", "1"),
+    ("--side-slope", "0.1", "1"),
+    ("--rear-slope", "0.1", "1"),
+    ("--cap", "2000", "1000"),
+    ("--street-setback", "1", "4"),
+    ("--side-setback", "1", "4"),
+    ("--rear-setback", "1", "4"),
+    ("--cell-size", "50", "200"),
+    ("--floor-height", "250", "400"),
+    ("--sun-azimuth", "10", "200"),
+    ("--sun-altitude", "10", "60"),
+    ("--far", "1", "2"),
+    ("--coverage", "10", "40"),
+  )
+
+  with_tool(() => {
+    outcomes = ["{first} {option} {last}", "{last}", "{first}"].map(values => {
+      checked = check(corner_plan, tower, "{corner_rules} {option} {values} -o a.svg -o b.svg")
+      (checked, read_file("b.svg"))
+    })
+
+    expect outcomes[0] == outcomes[1] and outcomes[0] != outcomes[2]
+    expect read_file("a.svg") is none
+  })
+}
+
+test "a second cap overrides the first" with scenarios {
+  with_tool(() => {
+    expect run_command("{block_rules} --cap 700 --heights", input: block)
+      == CommandResult { stdout: "700,700,700\n700,700,700\n700,700,700\n600,600,600\n" }
+  })
+}
