@@ -25,6 +25,7 @@ None.
     of cells.
 14. A picture never leaves out a ground shadow without saying so.
 15. A design that's cut off anywhere is either refused or warned about.
+16. No design that's given goes unchecked: a second `--proposal` is refused.
 
 ## Other rules
 ### The envelope

@@ -41,6 +41,9 @@ decimals. `--street-wall`, `--street-slope` and `--cap` are required. Cells are 
 (`--cell-size`) and floors 300 cm high (`--floor-height`), unless you say otherwise. `--heights`
 prints each cell's height as CSV in place of the floors, and `--help` lists the rest.
 
+If an option is given twice, the last counts, so you can override a district's figures. The
+exception is `--proposal`: a second one is refused as a wrong option, even for the same file.
+
 Planes go by whole cells of distance, so near a corner or a slanted side, a height can be up to one
 cell's rise below the true plane. Smaller cells reduce the floor area that this costs.
 

@@ -32,7 +32,7 @@ data Options {
   sun_azimuth: Azimuth = 315,   // degrees clockwise from north
   sun_altitude: Altitude = 45,  // degrees above the horizon
   heights: Bool,                // print each cell's height as CSV, in place of the floors
-  proposal: cli.File?,          // a design to check, in the layout that --heights prints
+  proposal: cli.File?,          // one design to check, in the layout that --heights prints
   far: Ratio?,                  // the most floor area that the design may have, over the lot's area
   coverage: Percent?,           // how much of the lot the envelope's table or a design may cover
 }
@@ -237,8 +237,20 @@ fn run(options: Options) -> u8 {
   0
 }
 
+// cli keeps only an option's last use, or for a List, says in --help that it can be repeated. So
+// the uses are counted here. It has already refused any value that looks like an option.
+fn count_proposals() -> Int {
+  args = Env.args()
+  end = args.find_where(arg => arg == "--") else args.size
+  args[..end].count(arg => arg == "--proposal" or arg.starts_with("--proposal="))
+}
+
 fn main() -> u8 {
   options = cli.read<Options>("envelope") catch e { return cli.report(e) }
+  if count_proposals() > 1 {
+    return cli.report(cli.invalid("envelope", "--proposal can only be given once"))
+  }
+
   run(options) catch failure {
     return io.report(failure.exit_code, "envelope: {system.unquoted_line(failure.message)}")
   }

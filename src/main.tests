@@ -1199,6 +1199,20 @@ test "however designs are given, no verdict leaves one of them out" (seed: u16, 
   })
 }
 
+test "a file that's named like the option isn't a second design, and doesn't hide one"
+    with scenarios {
+  with_tool(() => {
+    write_designs()
+    scenarios.write_file("--proposal", block)
+    expect run_command("{block_rules} --proposal ok.csv -- --proposal").exit_code == 0
+    expect run_command("lot.txt {block_rules} --proposal ok.csv --out=--proposal=a").exit_code == 0
+    for out in ["-o --", "--out=--"] {
+      twice = run_command("lot.txt {block_rules} --proposal bad.csv {out} --proposal ok.csv")
+      expect twice.exit_code == 2 and twice.stdout == ""
+    }
+  })
+}
+
 test "of any other option that's given twice, the last counts" with scenarios {
   (option, first, last) = each(
     ("--street-wall", "100", "500"),
