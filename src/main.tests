@@ -1249,3 +1249,13 @@ test "a second cap overrides the first" with scenarios {
       == CommandResult { stdout: "700,700,700\n700,700,700\n700,700,700\n600,600,600\n" }
   })
 }
+
+test "README.md's tower under two suns keeps its own violet in one page" with scenarios {
+  with_tool(() => {
+    page = [240, 120].map(azimuth => {
+      design_map(corner_plan, tower, "{corner_rules} --sun-azimuth {azimuth} --sun-altitude 50")
+    })
+
+    for map in page { expect map.paints_in(page) == map.paints_in([map]) }
+  })
+}

@@ -213,3 +213,15 @@ pub fn SavedMap.in_extra_shadow(self, points: [(F64, F64)]) -> List<Bool> {
 pub fn SavedMap.extra_shadow_color(self) -> Color {
   color(attribute(between(@svg, `<g mask="url(#beyond)"`, ">"), "fill"))
 }
+
+// The gradients, patterns and masks that the picture is painted with when it's in this page. A
+// browser takes the page's first element that has the id.
+pub fn SavedMap.paints_in(self, page: [SavedMap]) -> List<Text> {
+  html = page.map(map => map.svg).join("")
+  @svg.split_text("url(#").list()[1..].map(rest => {
+    id = rest.cut(')').0
+    (before, some(after)) = html.cut_text(" id=\"{id}\"") else panic("nothing has the id {id}")
+    name = (before.cut_last('<').1 else panic("an id is in a tag")).cut(' ').0
+    name + after.cut_text("</{name}>").0
+  })
+}
