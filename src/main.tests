@@ -1259,3 +1259,24 @@ test "README.md's tower under two suns keeps its own violet in one page" with sc
     for map in page { expect map.paints_in(page) == map.paints_in([map]) }
   })
 }
+
+// Few enough lots, designs and suns that two pictures often differ in just one of them.
+data Exhibit { has_other_lot: Bool, design: Span?, quarter: Span, is_sun_low: Bool, cap: Span }
+
+fn Exhibit.save(self, seed: u16) -> SavedMap {
+  case = Case { ..Case(if @has_other_lot { ~seed } else { seed }), cap: 400 * @cap }
+  (azimuth, altitude) = (90 * @quarter, if @is_sun_low { 10 } else { 60 })
+  design = @design else return save_map(case.options(), case.plan(), azimuth, altitude)
+  save_design(case, case.design(seed ^ u16(design)), azimuth, altitude)
+}
+
+test "any picture is painted the same beside any others as alone, and is saved the same again" (
+  seed: u16,
+  exhibits: [Exhibit; 3],
+) with scenarios {
+  with_tool(() => {
+    page = exhibits.map(exhibit => exhibit.save(seed))
+    for map in page { expect map.paints_in(page) == map.paints_in([map]) }
+    expect exhibits[0].save(seed) == page[0]
+  })
+}
