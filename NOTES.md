@@ -26,6 +26,8 @@ None.
 14. A picture never leaves out a ground shadow without saying so.
 15. A design that's cut off anywhere is either refused or warned about.
 16. No design that's given goes unchecked: a second `--proposal` is refused.
+17. A picture looks the same in a web page beside any others from this program, in any order, as it
+    does alone. The same input saves the same bytes.
 
 ## Other rules
 ### The envelope

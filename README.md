@@ -49,7 +49,8 @@ cell's rise below the true plane. Smaller cells reduce the floor area that this 
 
 In the picture, a building doesn't shade its own roofs: one that's behind a taller wing still looks
 sunlit. The shadow is drawn on the ground only. If any of it is outside the map, the legend says
-`Shadow runs off the map`.
+`Shadow runs off the map`. The text of several pictures can be pasted into one web page, and each
+looks as it does alone.
 
 It exits with 1 for a mistake in the plan or the design, 2 for a wrong option or a file that can't
 be read, 3 if the output can't be written, and 4 if the design doesn't comply. If its reader stops
@@ -164,7 +165,8 @@ Only tested:
   lines, the scale bar, the note that a shadow runs off the map, and that the legend fits. For a
   design, they check the hatched cells and the map's extent, and compare the violet ground with rays
   to the sun. The outer walls and the height key are checked by examples. No test renders the
-  picture.
+  picture. For several in one page, the tests check that each still finds its own mask, hatching and
+  color ramp.
 - The messages' words, a refusal's reason and column in a design, the other exit codes, and that the
   picture is saved whole.
 - That the picture never replaces the plan or the design. It's proved that a check comes before

@@ -2,6 +2,7 @@
 // one unit wide, and the lot's top left corner is at 0, 0.
 import markup
 import shading { Rgb, Vec2, vec2 }
+import xxh
 import ./fields { Field }
 import ./lots { Kind, Side }
 import ./relief { Relief, Sun, ramp }
@@ -130,6 +131,10 @@ fn walls(field: Field, columns: [Column]) -> List<Text> {
   pieces
 }
 
+// Pictures that are pasted into one web page share their ids, and the first element with an id
+// stands for all. So an element that differs between pictures is numbered by what it depends on.
+fn id_number(contents: Str) -> Int { Int(xxh.xxh64(contents) >> 1) }
+
 // The design, with only the cells that are above their allowed height left standing.
 fn too_high(design: [Column], envelope: [Column]) -> List<Column> {
   List.filled_by(design.size, at => {
@@ -145,12 +150,16 @@ fn extra_shadow(over: [Column], envelope: [Column], relief: Relief, frame: Frame
   cast = ground_shadow(runs(field, over, column => column.height), relief, frame)
   allowed = ground_shadow(runs(field, envelope, column => column.height), relief, frame)
   (x, y, size) = (frame.corner.x, frame.corner.y, frame.size)
-  """
-    <mask id="beyond" maskUnits="userSpaceOnUse" x="{x}" y="{y}" width="{size}" height="{size}">
+  mask: Html = """
     <path d="M{x} {y}h{size}v{size}h{-size}z" fill="#fff"/>
     <g fill="#000" shape-rendering="crispEdges">{paths(allowed)}</g>
+    """
+  number = id_number(mask.text())
+  """
+    <mask id="beyond-{number}" maskUnits="userSpaceOnUse" x="{x}" y="{y}" width="{size}" height="{size}">
+    {mask}
     </mask>
-    <g mask="url(#beyond)" fill="{extra_shadow_color}" shape-rendering="crispEdges">{paths(cast)}</g>
+    <g mask="url(#beyond-{number})" fill="{extra_shadow_color}" shape-rendering="crispEdges">{paths(cast)}</g>
     """
 }
 
@@ -170,10 +179,12 @@ fn marks(columns: [Column], frame: Frame) -> Html {
   blocks = runs(field, columns, column => column.height > 0)
     .filter(run => run.value)
     .map(run => "M{run.x} {run.y}h{run.width}v1h{-run.width}z")
+  pixel = frame.size / F32(map_pixels)
+  number = id_number("{pixel}")
   """
-    {hatching("hatch", frame.size / F32(map_pixels))}
+    {hatching("hatch-{number}", pixel)}
     <g opacity="{mark_opacity}" shape-rendering="crispEdges">
-    <g fill="url(#hatch)">{paths(blocks)}</g>
+    <g fill="url(#hatch-{number})">{paths(blocks)}</g>
     <g stroke="{mark_color}" stroke-width="2" stroke-linecap="square">{paths(walls(field, columns))}</g>
     </g>
     """

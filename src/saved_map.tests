@@ -154,7 +154,7 @@ fn SavedMap.group(self, start: Str) -> List<Text> {
 // The cells that are hatched.
 pub fn SavedMap.marked(self) -> Set<(Int, Int)> {
   var cells = Set<(Int, Int)>()
-  for piece in @group(`<g fill="url(#hatch)"`).flat_map(tag => pieces(tag)) {
+  for piece in @group(`<g fill="url(#hatch-`).flat_map(tag => pieces(tag)) {
     [x, y, width, 1, _] = piece.map(length => whole("{length}")) else panic("a mark is a row")
     for at in 0..width { cells.add((x + at, y)) }
   }
@@ -204,14 +204,14 @@ fn encloses(corners: [(F64, F64)], x: F64, y: F64) -> Bool {
 // Which of the points are in the extra shadow's shapes, and aren't masked out of them.
 pub fn SavedMap.in_extra_shadow(self, points: [(F64, F64)]) -> List<Bool> {
   if not @svg.contains("<mask ") { return points.map(_ => false) }
-  (cast, masked) = (@outlines(`<g mask="url(#beyond)"`), @outlines(`<g fill="#000"`))
+  (cast, masked) = (@outlines(`<g mask="url(#beyond-`), @outlines(`<g fill="#000"`))
   points.map(((x, y)) => {
     cast.any(shape => encloses(shape, x, y)) and not masked.any(shape => encloses(shape, x, y))
   })
 }
 
 pub fn SavedMap.extra_shadow_color(self) -> Color {
-  color(attribute(between(@svg, `<g mask="url(#beyond)"`, ">"), "fill"))
+  color(attribute(between(@svg, `<g mask="url(#beyond-`, ">"), "fill"))
 }
 
 // The gradients, patterns and masks that the picture is painted with when it's in this page. A
