@@ -1280,3 +1280,32 @@ test "any picture is painted the same beside any others as alone, and is saved t
     expect exhibits[0].save(seed) == page[0]
   })
 }
+
+const over_ratio = "Over the floor area ratio"
+const over_coverage = "Over the coverage limit"
+
+test "a picture with nothing hatched says why the design doesn't comply" with scenarios {
+  design = "600,600,600\n".repeat(4)
+  options = "{block_rules} --far 1.5 --coverage 75"
+  stdout = """
+    floor  from cm  to cm  cells  area m²
+        1        0    300     12    12.00
+        2      300    600     12    12.00
+    total                     24    24.00
+
+    lot area: 12.00 m²
+    floor area ratio: 2.000
+    coverage: 100.0%
+    breaks floor area ratio by 6.00 m²
+    breaks coverage by 3.00 m²
+    does not comply
+
+    """
+  with_tool(() => {
+    expect check(block, design, options) == CommandResult { exit_code: 4, stdout }
+    map = design_map(block, design, options)
+    expect map.marked().is_empty()
+    expect map.labels()[1..4].map(((words, _)) => words)
+      == ["Does not comply", over_ratio, over_coverage]
+  })
+}
