@@ -1309,3 +1309,58 @@ test "a picture with nothing hatched says why the design doesn't comply" with sc
       == ["Does not comply", over_ratio, over_coverage]
   })
 }
+
+test "any design's picture shows just the reasons that its report gives" (
+  seed: u16,
+  design_seed: u16,
+  ratio_short: Shortfall?,
+  coverage_short: Shortfall?,
+) with scenarios {
+  case = Case(seed)
+  design = case.design(design_seed)
+  var options = case.options()
+  if ratio_short is some(short) {
+    ratio = model_share(design.values().sum(height => height / case.floor_height), design.size)
+    options += " --far {as_ratio(max(ratio - short, 0))}"
+  }
+
+  if coverage_short is some(short) {
+    coverage = model_share(design.values().count(height => height > 0), design.size)
+    options += " --coverage {as_percent((coverage - short).clamp(0, 1000))}"
+  }
+
+  with_tool(() => {
+    report = check(case.plan(), model_csv(design), options).stdout
+    map = design_map(case.plan(), model_csv(design), options)
+    has_hatching = not map.marked().is_empty()
+    expect map.says("Does not comply")
+      == (has_hatching or map.says(over_ratio) or map.says(over_coverage))
+    expect has_hatching == report.contains(", by up to ")
+    expect map.says(over_ratio) == report.contains("breaks floor area ratio")
+    expect map.says(over_coverage) == report.contains("breaks coverage")
+  })
+}
+
+test "nothing in the legend overlaps or leaves it, whichever of its lines it has" with scenarios {
+  lot = " RR\nI##W\n SS\n"
+  (is_design, is_sun_low) = (each(false, true), each(false, true))
+  (far, coverage) = (each(0, 9), each(0, 100))
+  (options, altitude) = ("{block_rules} --coverage {coverage}", if is_sun_low { 1 } else { 89 })
+  with_tool(() => {
+    map = if is_design {
+      design_map(lot, "600,700\n", "{options} --far {far} --sun-altitude {altitude}")
+    } else {
+      save_map(options, lot, 315, altitude)
+    }
+
+    expect ["Street", "Wide street", "Side", "Rear"].all(kind => map.says(kind))
+    expect map.says(off_map) == is_sun_low
+    expect map.says(over_ratio) == (is_design and far == 0)
+    expect map.says(over_coverage) == (is_design and coverage == 0)
+    parts = map.legend_parts()
+    for at, part in parts {
+      expect 720 < part.left and part.right <= 940 and 0 < part.top and part.bottom < 720
+      expect parts[..at].filter(earlier => earlier.overlaps(part)) == []
+    }
+  })
+}

@@ -225,3 +225,49 @@ pub fn SavedMap.paints_in(self, page: [SavedMap]) -> List<Text> {
     name + after.cut_text("</{name}>").0
   })
 }
+
+// The room that a label, a swatch or the compass takes in the picture, in pixels.
+pub data Part { tag: Text, left: F64, top: F64, right: F64, bottom: F64 }
+
+pub fn Part.overlaps(self, other: Part) -> Bool {
+  @left < other.right and other.left < @right and @top < other.bottom and other.top < @bottom
+}
+
+fn measure(tag: Str, name: Str, otherwise: F64 = 0) -> F64 {
+  if tag.contains(" {name}=") { number(attribute(tag, name)) } else { otherwise }
+}
+
+// `x` and `y` are the origin of the tag's group.
+fn part_of(tag: Str, x: F64, y: F64) -> Part? {
+  (left, top) = (x + measure(tag, "x"), y + measure(tag, "y"))
+  if tag.starts_with("text ") {
+    // At 14 pixels, a character averages under 7.5 wide, and a line is 16 high.
+    scale = measure(tag, "font-size", 14) / 14
+    width = 7.5 * scale * F64((tag.cut('>').1 else panic("a tag ends")).char_count())
+    Part { tag, left, top: top - 13 * scale, right: left + width, bottom: top + 3 * scale }
+  } else if tag.starts_with("rect ") and not tag.contains("100%") {
+    Part { tag, left, top, right: left + measure(tag, "width"), bottom: top + measure(tag, "height") }
+  } else if tag.starts_with("circle r=") {
+    radius = measure(tag, "r")
+    Part { tag, left: x - radius, top: y - radius, right: x + radius, bottom: y + radius }
+  } else {
+    none
+  }
+}
+
+pub fn SavedMap.legend_parts(self) -> List<Part> {
+  var origins: List<(F64, F64)> = [(0, 0)], parts = List<Part>()
+  for tag in between(@svg, "</svg>", "</svg>").split('<') {
+    (x, y) = origins[origins.size - 1]
+    if tag.starts_with("g ") {
+      moves = between(tag, "translate(", ")").words().map(word => number(word))
+      origins.push((x + moves[0], y + moves[1]))
+    } else if tag.starts_with("/g>") {
+      _ = origins.pop()
+    } else if part_of(tag, x, y) is some(part) {
+      parts.push(part)
+    }
+  }
+
+  parts
+}
