@@ -23,7 +23,8 @@ None.
 13. The ground floor in the envelope's table never covers more of the lot than `--coverage` allows,
     and is cut no further than that needs. The limit cuts the upper floors too, to the same number
     of cells.
-14. A picture never leaves out a ground shadow without saying so.
+14. A picture never leaves out a ground shadow, or a design's broken ratio or coverage, without
+    saying so.
 15. A design that's cut off anywhere is either refused or warned about.
 16. No design that's given goes unchecked: a second `--proposal` is refused.
 17. A picture looks the same in a web page beside any others from this program, in any order, as it
@@ -84,7 +85,6 @@ None.
   design's and not the envelope's.
 - A design's hatched cells are outlined too, so that one shows even if it's smaller than a pixel.
   Where such cells are scattered that finely, the outlines merge and hide most of the shading.
-- The legend's verdict counts the ratio and the coverage, so a design can fail with nothing hatched.
 - The CSV covers the whole rectangle around the lot, so it's huge if the lot's pieces are far apart.
 - The picture is saved only with `-o`. It replaces a file of that name, unless that's the plan, the
   design or an exact copy of either. One that another program changes on its way in can't be traced

@@ -107,7 +107,8 @@ Any accepted design that doesn't end with a newline gets a warning on standard e
 its last row and quotes its last entry. A design that's cut off anywhere else is refused.
 
 The picture shows the design and the verdict. Cells above their allowed height are hatched. Ground
-that the design shades, but the envelope would neither cover nor shade, is violet.
+that the design shades, but the envelope would neither cover nor shade, is violet. Under the verdict,
+the legend says `Over the floor area ratio` and `Over the coverage limit` if those are broken.
 
 If a cell is too high, the map widens to hold the design's whole shadow, up to five times the longer
 side of the rectangle around the lot. Of a longer shadow, it holds that much.
@@ -163,10 +164,10 @@ Only tested:
 - All of the picture. The tests read the saved SVG back, for generated lots, suns and cell sizes.
   They compare each cell's color with a plain model's, and check the shadows, the compass, the lot
   lines, the scale bar, the note that a shadow runs off the map, and that the legend fits. For a
-  design, they check the hatched cells and the map's extent, and compare the violet ground with rays
-  to the sun. The outer walls and the height key are checked by examples. No test renders the
-  picture. For several in one page, the tests check that each still finds its own mask, hatching and
-  color ramp.
+  design, they check the hatched cells and the map's extent, compare the legend's reasons with the
+  report, and compare the violet ground with rays to the sun. For several pictures in one page, they
+  check that each finds its own mask, hatching and color ramp. The outer walls and the height key
+  are checked by examples. No test renders the picture.
 - The messages' words, a refusal's reason and column in a design, the other exit codes, and that the
   picture is saved whole.
 - That the picture never replaces the plan or the design. It's proved that a check comes before

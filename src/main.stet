@@ -170,7 +170,7 @@ fn check_design(options: Options, file: cli.File) -> Bool {
   if options.out is some(out) {
     columns = design.columns
     envelope = zoning.envelope(options.zoning(), lot)
-    judged = picture.Proposal { envelope, complies: review.complies() }
+    judged = picture.Proposal { envelope, review }
     svg = picture.draw(Field(columns), columns, lot.sides, options.relief(columns), judged)
     save_picture(out.path(), [plan, proposal], svg)
   }

@@ -6,6 +6,7 @@ import xxh
 import ./fields { Field }
 import ./lots { Kind, Side }
 import ./relief { Relief, Sun, ramp }
+import ./reviews { Review }
 import ./zoning { Centimeters, Column }
 
 const map_pixels = 720
@@ -19,8 +20,8 @@ const extra_shadow_color = "#7d70dc"
 const mark_color = "#c800b4"
 const mark_opacity = 0.8
 
-// What a design is judged against, and the verdict. The envelope has the same cells as the design.
-pub data Proposal { envelope: [Column], complies: Bool }
+// What a design is judged against, and how it stands. The envelope has the design's cells.
+pub data Proposal { envelope: [Column], review: read Review }
 
 table Subject | title: Str          | heights: Str      | no_heights: Str        | yard: Str {
   envelope    | "Zoning envelope"   | "Allowed height"  | "Nothing may be built" | "Kept clear"
@@ -306,10 +307,19 @@ fn scale_bar(frame: Frame, cell_size: Int) -> Html {
   "<rect width='{pixels}' height='4'/>{label(0, 22, meters(length))}"
 }
 
-fn verdict(complies: Bool) -> Html {
+// The broken limits that are on the whole design, so that no hatching can show them.
+fn reasons(review: Review) -> List<Str> {
+  var found = List<Str>()
+  if review.floor_area.is_over() { found.push("Over the floor area ratio") }
+  if review.coverage.is_over() { found.push("Over the coverage limit") }
+  found
+}
+
+fn verdict(complies: Bool, why: [Str]) -> Html {
   (words, color) = if complies { ("Complies", ink) } else { ("Does not comply", mark_color) }
+  lines = List.filled_by(why.size, at => label(0, (at + 1) * line_pixels, why[at]))
   """
-    <text x="24" y="63" font-weight="bold" fill="{color}">{words}</text>
+    <g transform="translate(24 63)" fill="{color}"><text x="0" y="0" font-weight="bold">{words}</text>{lines}</g>
     """
 }
 
@@ -324,13 +334,14 @@ pub fn draw(
   over = if proposal is some(judged) { too_high(columns, judged.envelope) } else { [] }
   is_too_high = over.any(column => column.height > 0)
   frame = frame_around(field, relief, is_too_high)
+  why = if proposal is some(judged) { reasons(judged.review) } else { [] }
   var subject = Subject.envelope
   var subtitle: Html = ""
   var ground_marks: Html = ""
   var roof_marks: Html = ""
   if proposal is some(judged) {
     subject = :design
-    subtitle = verdict(judged.complies)
+    subtitle = verdict(judged.review.complies(), why)
     if is_too_high {
       ground_marks = extra_shadow(over, judged.envelope, relief, frame)
     }
@@ -342,10 +353,10 @@ pub fn draw(
   runs_off = not frame.holds_shadows(levels, relief)
 
   // Where the legend's parts begin. A design's is full, so its height key shrinks to make room.
-  below = if runs_off { line_pixels } else { 0 }
+  (above, below) = (why.size * line_pixels, if runs_off { line_pixels } else { 0 })
   (heights_y, key_length, ground_y, compass_y, scale_y) = match subject {
     :envelope => (68, 180, 312, 510, 660)
-    :design => (78, 180 - below, 310 - below, 544 - below, 674)
+    :design => (78 + above, 180 - above - below, 310 - below, 544 - below, 674)
   }
 
   view = "{frame.corner.x} {frame.corner.y} {frame.size} {frame.size}"

@@ -1,6 +1,7 @@
 import random
 import shading { srgb }
 import ./lots { Cell }
+import ./reviews { Share }
 import ./saved_map { SavedMap }
 
 // One row of 1 m cells, whose first is at 5, 7 in the plan.
@@ -122,7 +123,9 @@ test "all of the legend fits in the picture, for a lot of any size under any sun
   relief = Relief { sun, cell_size, tallest: height }
   allowed = each(height, 0)
   envelope = columns.map(column => Column { ..column, height: allowed })
-  proposal = if each(false, true) { Proposal { envelope, complies: false } } else { none }
+  over = Share { thousandths: 1000, excess: 1 }
+  review = Review { floors: [], breaches: [], floor_area: over, coverage: over }
+  proposal = if each(false, true) { Proposal { envelope, review } } else { none }
   map = SavedMap(draw(Field(columns), columns, sides, relief, proposal))
   for (words, x) in map.labels() { expect F64(x) + 7.5 * F64(words.char_count()) <= room }
 

@@ -36,6 +36,8 @@ fn Share.new(cells: Int, lot_cells: Int, limit: Int?) -> Share {
   Share { thousandths: (cells * 1000).ceil_div(lot_cells), excess }
 }
 
+pub fn Share.is_over(self) -> Bool { @excess > 0 }
+
 pub data Review { floors: List<Floor>, breaches: List<Breach>, floor_area: Share, coverage: Share }
 
 pub fn review(
@@ -132,11 +134,11 @@ pub fn Review.report(self, design: Design, cell_size: Spacing) -> Text {
     "coverage: {Tenths.units(@coverage.thousandths).text()}%",
   ]
   for breach in @breaches { lines.push(breach_line(breach, design)) }
-  if @floor_area.excess > 0 {
+  if @floor_area.is_over() {
     lines.push("breaks floor area ratio by {area(@floor_area.excess, cell_size)}")
   }
 
-  if @coverage.excess > 0 {
+  if @coverage.is_over() {
     lines.push("breaks coverage by {area(@coverage.excess, cell_size)}")
   }
 

@@ -246,7 +246,13 @@ fn part_of(tag: Str, x: F64, y: F64) -> Part? {
     width = 7.5 * scale * F64((tag.cut('>').1 else panic("a tag ends")).char_count())
     Part { tag, left, top: top - 13 * scale, right: left + width, bottom: top + 3 * scale }
   } else if tag.starts_with("rect ") and not tag.contains("100%") {
-    Part { tag, left, top, right: left + measure(tag, "width"), bottom: top + measure(tag, "height") }
+    Part {
+      tag,
+      left,
+      top,
+      right: left + measure(tag, "width"),
+      bottom: top + measure(tag, "height"),
+    }
   } else if tag.starts_with("circle r=") {
     radius = measure(tag, "r")
     Part { tag, left: x - radius, top: y - radius, right: x + radius, bottom: y + radius }
