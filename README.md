@@ -143,6 +143,8 @@ Proved, for any design's text:
   digits up to 1,000,000, and nothing stands outside the lot. Each cell gets the entry in its own
   row and column. Working out the lot's outline for these checks is only tested.
 - A refusal names the first wrong or missing row, and a refused design gets no report or picture.
+- If a design that would be accepted is cut off anywhere, what's left is refused or has a warning.
+  Printing that warning, and what it says, are only tested.
 - It complies exactly when no cell is above the envelope, and it meets any ratio and coverage given.
   A run that prints its report exits with 0 if so, and with 4 if not.
 - Every limit on height that it breaks is found, and no other, with the right number of cells, the
@@ -158,6 +160,7 @@ Only tested:
 - Reading the files and the command line, and printing the table: its heading, its layout, and that
   every row appears. The whole command is compared with a plain model, on generated lots and
   options.
+- That a second `--proposal` is refused, and that the last of any other option counts.
 - The `coverage allows` line, and that `--coverage` leaves the envelope's picture as it is.
 - A design's report as it's printed: its words and numbers, the order of its lines, and the verdict
   on its last line. It's compared with a plain model's, on generated designs and limits.

@@ -172,3 +172,28 @@ pub fn cut_off_warning(csv: Str) -> Text? {
   "row {lines.size} of the design has no newline at its end,"
     + " so its last entry, \"{entry}\", may be cut off"
 }
+
+// If a design is accepted, then whatever is left of it after a cut is refused or warned about.
+pub proof fn no_cut_goes_unnoticed(whole: Str, cut: Str, lot: Lot) {
+  require cut.size < whole.size, whole.bytes[..cut.size] == cut.bytes
+  claim if parse(whole, lot) returns _
+      and parse(cut, lot) returns _
+      and cut_off_warning(cut) returns warning {
+    warning is not none
+  }
+
+  if cut.ends_with("\n") { a_cut_after_a_newline_loses_a_line(whole.bytes, cut.size) }
+}
+
+proof fn a_cut_after_a_newline_loses_a_line(text: [u8], size: Int) {
+  require 0 <= size < text.size, size == 0 or text[size - 1] == '\n'
+  claim text[..size].line_list().size < text.line_list().size
+  decreases size
+
+  if size > 0 {
+    end = text.find_or_end('\n')
+    prove end < size and text[..size].find_or_end('\n') == end
+    a_cut_after_a_newline_loses_a_line(text[end + 1..], size - end - 1)
+    prove text[..size][end + 1..] == text[end + 1..][..size - end - 1]
+  }
+}
