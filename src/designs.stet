@@ -192,8 +192,6 @@ proof fn a_cut_after_a_newline_loses_a_line(text: [u8], size: Int) {
 
   if size > 0 {
     end = text.find_or_end('\n')
-    prove end < size and text[..size].find_or_end('\n') == end
     a_cut_after_a_newline_loses_a_line(text[end + 1..], size - end - 1)
-    prove text[..size][end + 1..] == text[end + 1..][..size - end - 1]
   }
 }
