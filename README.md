@@ -107,8 +107,9 @@ Any accepted design that doesn't end with a newline gets a warning on standard e
 its last row and quotes its last entry. A design that's cut off anywhere else is refused.
 
 The picture shows the design and the verdict. Cells above their allowed height are hatched. Ground
-that the design shades, but the envelope would neither cover nor shade, is violet. Under the verdict,
-the legend says `Over the floor area ratio` and `Over the coverage limit` if those are broken.
+that the design shades, but the envelope would neither cover nor shade, is violet. Under the
+verdict, the legend says `Over the floor area ratio` and `Over the coverage limit` if those are
+broken.
 
 If a cell is too high, the map widens to hold the design's whole shadow, up to five times the longer
 side of the rectangle around the lot. Of a longer shadow, it holds that much.

@@ -52,6 +52,8 @@ grep -q '^breaks rear setback on 80000 cells' out
 grep -q '^breaks coverage by 10.00 m²$' out
 test "$(tail -n 1 rough.svg)" = "</svg>"
 test "$(tr -cd 'M<' < rough.svg | tr '<' '\n' | wc -L)" -le 1000
+grep -q '>Over the coverage limit<' rough.svg
+test "$(grep -c 'Shadow runs off the map' rough.svg)" -eq 0
 
 # A million floors on each of a million of the largest cells.
 sed 's/[0-9][0-9]*/1000000/g' rough > tallest
