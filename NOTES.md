@@ -1,55 +1,44 @@
 # Notes
 
-## Open questions about the spec
-None.
-
 ## Rules that must always hold
-1. A cell's allowed height is the lowest of the limits that apply to it: never more, and never less.
-2. Nothing in the envelope is taller than the cap.
-3. Nothing in the envelope stands in a setback, and a cell is in one exactly when it's fewer whole
-   cells from a side than that side's setback.
-4. No part of the envelope pokes through a sky-exposure plane.
-5. A higher floor never has more area than a lower one, and no floor counts a cell that's too low
+1. A cell's allowed height is the lowest of the limits that apply to it, never more and never less.
+   So no part of the envelope is above the cap, in a setback or through a sky-exposure plane. A cell
+   is in a setback exactly when it's fewer whole cells from a side than that side's setback.
+2. A higher floor never has more area than a lower one, and no floor counts a cell that's too low
    for it.
-6. A lot with an unmarked edge is refused, since it would escape that side's limits.
-7. The picture is lit from where the sun is said to be.
-8. The picture is never saved over the plan or the design.
-9. A design complies exactly when no cell is above what `--heights` gives it, and it meets any floor
-   area ratio and coverage that are given.
-10. Every limit that a design breaks is listed, and no other.
-11. A design that's refused gets no report and no picture.
-12. Without a design, `--coverage` changes only the table, and never the CSV or the picture. Nothing
-    else that's added just for designs changes an answer or a picture of a run without one.
-13. The ground floor in the envelope's table never covers more of the lot than `--coverage` allows,
-    and is cut no further than that needs. The limit cuts the upper floors too, to the same number
-    of cells.
-14. A picture never leaves out a ground shadow, or a design's broken ratio or coverage, without
-    saying so.
-15. A design that's cut off anywhere is either refused or warned about.
-16. No design that's given goes unchecked: a second `--proposal` is refused.
-17. A picture looks the same in a web page beside any others from this program, in any order, as it
+3. A lot with an unmarked edge is refused, since it would escape that side's limits.
+4. Without a design, `--coverage` cuts every floor of the table that covers more of the lot than it
+   allows, and no further than that needs. It never changes the CSV or the picture.
+5. A design complies exactly when no cell is above what `--heights` gives it, and it meets any floor
+   area ratio and coverage that are given. Every limit that it breaks is listed, and no other.
+6. No design goes unchecked without a word, in whole or in part. A second `--proposal` is refused,
+   and a design that's cut off anywhere is either refused or warned about.
+7. A design that's refused gets no report and no picture.
+8. The picture is lit from where the sun is said to be.
+9. A picture never leaves out a ground shadow, or a design's broken ratio or coverage, without
+   saying so.
+10. A picture looks the same in a web page beside any others from this program, in any order, as it
     does alone. The same input saves the same bytes.
+11. The picture is never saved over the plan or the design.
 
 ## Other rules
 ### The envelope
 - A distance is the shortest straight line from any part of the cell to the side, rounded down to
   whole cells. A cell that touches a side, even at a corner, is 0 from it.
-- Planes go by those whole cells, as setbacks do.
 - A plane starts at the top of the street wall, which stands on the setback line and not on the lot
   line. The first cell behind the setback is exactly as high as the street wall.
 - Every street has a plane. Sides and rears have one only if they're given a slope, and it starts at
   the street wall's height too.
-- A wide street has its own slope, and shares the street's setback and wall height.
+- A wide street shares the street's setback and wall height, and its slope unless it's given one.
 - Every side limits every cell, even around a corner, across a gap or in a separate piece of the
   lot.
 - A cell counts toward a floor when the whole story fits, up to its ceiling. With 3 m floors, a cell
   that's 8.99 m high has two.
-- `--coverage` allows that percent of the lot's cells, setbacks included, rounded down to whole
-  cells. The line after the table gives that area, even if the envelope has no room for so much.
+- The `coverage allows` line gives the limit's area, even if the envelope has no room for so much.
   If no cell is allowed, no floor is listed.
 
 ### A design
-- Rows and columns count from 1 in the design's file, and not in the plan.
+- Rows and columns count from 1.
 - A refusal names the first wrong or missing row. If that row has the right number of entries, it
   names the first wrong one's column too. A blank line after the last row is a row too many.
 - An empty last row with no newline is a missing row. On a lot that's one cell wide, write a 0
@@ -61,14 +50,13 @@ None.
   wide street, the side and the rear, the floor area ratio, and the coverage.
 - A cell counts under every limit that it breaks, and each kind of side is measured from its nearest
   side. A setback's limit is 0 cm, and a kind's plane doesn't apply inside that kind's setback.
-- A limit's line names the cell that's furthest over it, and the first in reading order on a tie.
+- If several cells are furthest over a limit, its line names the first in reading order.
 - The lot's area includes its setbacks, and a limit that's met exactly passes.
 - A cell that's lower than one story counts toward the coverage, but has no floor area.
 - The ratio and the coverage are printed rounded up. Their excess is the area of the fewest whole
   cells of floor, or of ground, that must go.
 
 ### The plan, the table and the picture
-- A roof is lit by its slope alone, and the shadow is drawn on level ground only.
 - A letter marks every edge of the lot that it touches, so at an inside corner it marks two. One
   that touches none is ignored.
 - A lot needn't have a street.
