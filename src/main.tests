@@ -2,7 +2,7 @@
 import random
 import server/scenarios { CommandResult, check_all_or_nothing, read_file, run_command }
 import ./light_model { Scene, toward_sun }
-import ./model { Case }
+import ./model { Case, Heights, Permille, Shortfall, as_percent }
 import ./saved_map { SavedMap }
 
 const plan = """
@@ -20,6 +20,11 @@ const rules = "--street-wall 600 --street-slope 3 --cap 1300"
 
 fn with_tool(scene: fn()) {
   scenarios.run(main, autostart: false, files: [("lot", plan)], scene)
+}
+
+// The lines, with one space between their words, as the model writes them.
+fn single_spaced(printed: Str) -> List<Text> {
+  printed.lines().map(line => line.words().list().join(" "))
 }
 
 test "it prints the floors of a lot in a file or on standard input" with scenarios {
@@ -83,45 +88,15 @@ test "a wide street has the street's setback, and its slope unless it's given on
   })
 }
 
-fn model_csv(heights: Map<(Int, Int), Int>) -> Text {
-  width = 1 + (heights.keys().map(((x, _)) => x).max() else 0)
-  depth = 1 + (heights.keys().map(((_, y)) => y).max() else 0)
-  var grid = List.filled(depth, List.filled(width, Text()))
-  for (x, y), height in heights { grid[y][x] = "{height}" }
-  grid.map(row => row.join(",") + "\n").join("")
-}
-
-fn model_area(cells: Int, cell_size: Int) -> Text {
-  area = cells * cell_size * cell_size
-  (F64(area) / 10_000).to_fixed(if area % 100 == 0 { 2 } else { 4 })
-}
-
-// The table's lines, with one space between their words.
-fn model_table(case: Case, heights: [Int]) -> List<Text> {
-  var lines: List<Text> = ["floor from cm to cm cells area m²"], level = 0, total = 0
-  loop {
-    ceiling = level + case.floor_height
-    cells = heights.count(height => height >= ceiling)
-    if cells == 0 {
-      return lines + ["total {total} {model_area(total, case.cell_size)}"]
-    }
-
-    lines.push("{lines.size} {level} {ceiling} {cells} {model_area(cells, case.cell_size)}")
-    total += cells
-    level = ceiling
-  }
-}
-
 test "any lot under any options prints a plain model's heights and floors" (seed: u16)
     with scenarios {
   case = Case(seed)
   heights = case.heights()
   with_tool(() => {
     expect run_command("{case.options()} --heights", input: case.plan())
-      == CommandResult { stdout: model_csv(heights) }
+      == CommandResult { stdout: model.csv(heights) }
     printed = run_command(case.options(), input: case.plan()).stdout
-    expect printed.lines().map(line => line.words().list().join(" "))
-      == model_table(case, heights.values())
+    expect single_spaced(printed) == case.floor_table(heights)
   })
 }
 
@@ -491,30 +466,9 @@ test "what --heights prints complies, and a centimeter more on any one cell does
     var heights = case.heights()
     cell = heights.keys()[Int(pick) % heights.size]
     heights[cell] += 1
-    expect check(case.plan(), model_csv(heights), case.options()).exit_code == 4
+    expect check(case.plan(), model.csv(heights), case.options()).exit_code == 4
   })
 }
-
-// Counts up to the least thousandths of the lot's cells that hold this many.
-fn model_share(cells: Int, lot_cells: Int) -> Int {
-  var share = 0
-  while share * lot_cells < cells * 1000 { share += 1 }
-  share
-}
-
-// Takes cells away until what's left is within the limit.
-fn model_excess(cells: Int, lot_cells: Int, limit: Int) -> Int {
-  var left = cells
-  while left * 1000 > limit * lot_cells { left -= 1 }
-  cells - left
-}
-
-fn as_ratio(thousandths: Int) -> Text { (F64(thousandths) / 1000).to_fixed(3) }
-
-fn as_percent(thousandths: Int) -> Text { (F64(thousandths) / 10).to_fixed(1) }
-
-// How many thousandths below the design's own share a limit is.
-type Shortfall = Int where -2 <= it <= 40
 
 test "any design under any limits gets a plain model's report" (
   seed: u16,
@@ -524,41 +478,12 @@ test "any design under any limits gets a plain model's report" (
 ) with scenarios {
   case = Case(seed)
   design = case.design(design_seed)
-  floor_cells = design.values().sum(height => height / case.floor_height)
-  built_cells = design.values().count(height => height > 0)
-  (ratio, coverage) = (model_share(floor_cells, design.size), model_share(built_cells, design.size))
-
-  var options = case.options(), broken = case.breaches(design)
-  if ratio_short is some(short) {
-    limit = max(ratio - short, 0)
-    options += " --far {as_ratio(limit)}"
-    excess = model_excess(floor_cells, design.size, limit)
-    if excess > 0 {
-      broken.push("breaks floor area ratio by {model_area(excess, case.cell_size)} m²")
-    }
-  }
-
-  if coverage_short is some(short) {
-    limit = (coverage - short).clamp(0, 1000)
-    options += " --coverage {as_percent(limit)}"
-    excess = model_excess(built_cells, design.size, limit)
-    if excess > 0 {
-      broken.push("breaks coverage by {model_area(excess, case.cell_size)} m²")
-    }
-  }
-
-  measures: List<Text> = [
-    "",
-    "lot area: {model_area(design.size, case.cell_size)} m²",
-    "floor area ratio: {as_ratio(ratio)}",
-    "coverage: {as_percent(coverage)}%",
-  ]
-  verdict: Text = if broken.is_empty() { "complies" } else { "does not comply" }
+  density = case.density(design, ratio_short, coverage_short)
+  report = case.report(design, density)
   with_tool(() => {
-    checked = check(case.plan(), model_csv(design), options)
-    expect checked.stdout.lines().map(line => line.words().list().join(" "))
-      == model_table(case, design.values()) + measures + broken + [verdict]
-    expect checked.exit_code == if broken.is_empty() { 0 } else { 4 }
+    checked = check(case.plan(), model.csv(design), case.options() + density.options())
+    expect single_spaced(checked.stdout) == report
+    expect checked.exit_code == if report.has("complies") { 0 } else { 4 }
   })
 }
 
@@ -675,10 +600,10 @@ test "a ratio needs a design, and a ratio or a coverage has to be in range" with
   })
 }
 
-fn save_design(case: Case, design: Map<(Int, Int), Int>, azimuth: Int, altitude: Int) -> SavedMap {
+fn save_design(case: Case, design: Heights, azimuth: Int, altitude: Int) -> SavedMap {
   sun = "--sun-azimuth {azimuth} --sun-altitude {altitude}"
-  expect check(case.plan(), model_csv(design), "{case.options()} {sun} -o map.svg")
-    == check(case.plan(), model_csv(design), case.options())
+  expect check(case.plan(), model.csv(design), "{case.options()} {sun} -o map.svg")
+    == check(case.plan(), model.csv(design), case.options())
   SavedMap(read_file("map.svg") else panic("the picture wasn't saved"))
 }
 
@@ -902,32 +827,16 @@ test "the coverage leaves --heights alone" with scenarios {
   })
 }
 
-type Permille = Int where 0 <= it <= 1000
-
-// The envelope with its lowest cells left open, one at a time, until what's left is within the
-// limit.
-fn model_building(case: Case, limit: Permille) -> Map<(Int, Int), Int> {
-  var heights = case.heights()
-  lowest_first = heights.keys().sorted_by(cell => heights[cell])
-  for cell in lowest_first[..model_excess(heights.size, heights.size, limit)] { heights[cell] = 0 }
-  heights
-}
-
 test "under any coverage, the table is that of a building that complies" (
   seed: u16,
   limit: Permille,
 ) with scenarios {
   case = Case(seed)
-  building = model_building(case, limit)
-  allowed = building.size - model_excess(building.size, building.size, limit)
   options = "{case.options()} --coverage {as_percent(limit)}"
-  line = "coverage allows {model_area(allowed, case.cell_size)} m²"
-    + " of {model_area(building.size, case.cell_size)} m²"
   with_tool(() => {
     printed = run_command(options, input: case.plan()).stdout
-    expect printed.lines().map(row => row.words().list().join(" "))
-      == model_table(case, building.values()) + ["", line]
-    expect check(case.plan(), model_csv(building), options).exit_code == 0
+    expect single_spaced(printed) == case.coverage_report(limit)
+    expect check(case.plan(), model.csv(case.building_within(limit)), options).exit_code == 0
   })
 }
 
@@ -1001,7 +910,7 @@ test "an envelope's picture says so when a low sun's shadow runs off it" with sc
 }
 
 // The longer side of the rectangle around the lot, in cells.
-fn longer_side(heights: Map<(Int, Int), Int>) -> F64 {
+fn longer_side(heights: Heights) -> F64 {
   F64(1 + (heights.keys().map(((x, y)) => max(x, y)).max() else panic("a lot has a cell")))
 }
 
@@ -1318,20 +1227,10 @@ test "any design's picture shows just the reasons that its report gives" (
 ) with scenarios {
   case = Case(seed)
   design = case.design(design_seed)
-  var options = case.options()
-  if ratio_short is some(short) {
-    ratio = model_share(design.values().sum(height => height / case.floor_height), design.size)
-    options += " --far {as_ratio(max(ratio - short, 0))}"
-  }
-
-  if coverage_short is some(short) {
-    coverage = model_share(design.values().count(height => height > 0), design.size)
-    options += " --coverage {as_percent((coverage - short).clamp(0, 1000))}"
-  }
-
+  options = case.options() + case.density(design, ratio_short, coverage_short).options()
   with_tool(() => {
-    report = check(case.plan(), model_csv(design), options).stdout
-    map = design_map(case.plan(), model_csv(design), options)
+    report = check(case.plan(), model.csv(design), options).stdout
+    map = design_map(case.plan(), model.csv(design), options)
     has_hatching = not map.marked().is_empty()
     expect map.says("Does not comply")
       == (has_hatching or map.says(over_ratio) or map.says(over_coverage))

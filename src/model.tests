@@ -1,7 +1,11 @@
-// Generated commands, and a slow, plain model of their heights. It uses none of the program's code.
+// Generated commands, and a slow, plain model of their heights and of what they print. It uses none
+// of the program's code.
 import random
 
 const letters = "SWIR"
+
+// Each cell's height, by its place from the lot's top left corner.
+pub type Heights = Map<(Int, Int), Int>
 
 // A drawn plan, with the options to run it under. Slopes are in thousandths.
 pub data Case {
@@ -147,8 +151,7 @@ pub fn Case.corner(self) -> (Int, Int) {
   (left, top)
 }
 
-// Each cell's height, by its place from that corner.
-pub fn Case.heights(self) -> Map<(Int, Int), Int> {
+pub fn Case.heights(self) -> Heights {
   (left, top) = @corner()
   var heights = Map<(Int, Int), Int>()
   for y, row in @rows {
@@ -160,9 +163,9 @@ pub fn Case.heights(self) -> Map<(Int, Int), Int> {
   heights
 }
 
-// A design for the lot, by the same places. Its cells are empty, low or just at their limit, and
-// then none, a few or many of them are raised. Round heights make ties.
-pub fn Case.design(self, seed: u16) -> Map<(Int, Int), Int> {
+// A design for the lot. Its cells are empty, low or just at their limit, and then none, a few or
+// many of them are raised. Round heights make ties.
+pub fn Case.design(self, seed: u16) -> Heights {
   var rng = random.new(seed), design = Map<(Int, Int), Int>()
   raised = [0.0, 0.01, 0.5][rng.below(3)]
   for cell, allowed in @heights() {
@@ -177,7 +180,7 @@ pub fn Case.design(self, seed: u16) -> Map<(Int, Int), Int> {
 }
 
 // The report's lines on the heights that a design breaks.
-pub fn Case.breaches(self, design: Map<(Int, Int), Int>) -> List<Text> {
+fn Case.breaches(self, design: Heights) -> List<Text> {
   (left, top) = @corner()
   var over = Map<Text, List<(Int, Int, Int)>>()
   for (x, y), height in design {
@@ -199,6 +202,125 @@ pub fn Case.breaches(self, design: Map<(Int, Int), Int>) -> List<Text> {
     count = if cells.size == 1 { "1 cell" } else { "{cells.size} cells" }
     "breaks {name} on {count}, by up to {-room} cm (row {row}, column {column})"
   })
+}
+
+pub fn csv(heights: Heights) -> Text {
+  width = 1 + (heights.keys().map(((x, _)) => x).max() else 0)
+  depth = 1 + (heights.keys().map(((_, y)) => y).max() else 0)
+  var grid = List.filled(depth, List.filled(width, Text()))
+  for (x, y), height in heights { grid[y][x] = "{height}" }
+  grid.map(row => row.join(",") + "\n").join("")
+}
+
+fn Case.area(self, cells: Int) -> Text {
+  area = cells * @cell_size * @cell_size
+  (F64(area) / 10_000).to_fixed(if area % 100 == 0 { 2 } else { 4 })
+}
+
+// The table's lines, with one space between their words.
+pub fn Case.floor_table(self, heights: Heights) -> List<Text> {
+  var lines: List<Text> = ["floor from cm to cm cells area m²"], level = 0, total = 0
+  loop {
+    ceiling = level + @floor_height
+    cells = heights.values().count(height => height >= ceiling)
+    if cells == 0 { return lines + ["total {total} {@area(total)}"] }
+    lines.push("{lines.size} {level} {ceiling} {cells} {@area(cells)}")
+    total += cells
+    level = ceiling
+  }
+}
+
+// Counts up to the least thousandths of the lot's cells that hold this many.
+fn share(cells: Int, lot_cells: Int) -> Int {
+  var thousandths = 0
+  while thousandths * lot_cells < cells * 1000 { thousandths += 1 }
+  thousandths
+}
+
+// Takes cells away until what's left is within the limit, if there is one.
+fn excess(cells: Int, lot_cells: Int, limit: Int?) -> Int {
+  thousandths = limit else return 0
+  var left = cells
+  while left * 1000 > thousandths * lot_cells { left -= 1 }
+  cells - left
+}
+
+fn as_ratio(thousandths: Int) -> Text { (F64(thousandths) / 1000).to_fixed(3) }
+
+pub fn as_percent(thousandths: Int) -> Text { (F64(thousandths) / 10).to_fixed(1) }
+
+pub type Permille = Int where 0 <= it <= 1000
+
+// The envelope with its lowest cells left open, one at a time, until what's left is within the
+// coverage.
+pub fn Case.building_within(self, coverage: Permille) -> Heights {
+  var heights = @heights()
+  lowest_first = heights.keys().sorted_by(cell => heights[cell])
+  for cell in lowest_first[..excess(heights.size, heights.size, coverage)] { heights[cell] = 0 }
+  heights
+}
+
+// The lines that are printed under a coverage, without a design.
+pub fn Case.coverage_report(self, coverage: Permille) -> List<Text> {
+  building = @building_within(coverage)
+  allowed = building.size - excess(building.size, building.size, coverage)
+  @floor_table(building) + ["", "coverage allows {@area(allowed)} m² of {@area(building.size)} m²"]
+}
+
+fn Case.floor_cells(self, design: Heights) -> Int {
+  design.values().sum(height => height / @floor_height)
+}
+
+fn built_cells(design: Heights) -> Int { design.values().count(height => height > 0) }
+
+// The limits on a design as a whole, in thousandths of the lot.
+pub data Density { ratio: Int?, coverage: Int? }
+
+// How many thousandths below the design's own share a limit is.
+pub type Shortfall = Int where -2 <= it <= 40
+
+// Limits that the design just meets, or misses by a little.
+pub fn Case.density(
+  self,
+  design: Heights,
+  ratio_short: Shortfall?,
+  coverage_short: Shortfall?,
+) -> Density {
+  ratio = share(@floor_cells(design), design.size)
+  coverage = share(built_cells(design), design.size)
+  Density {
+    ratio: ratio_short.map(short => max(ratio - short, 0)),
+    coverage: coverage_short.map(short => (coverage - short).clamp(0, 1000)),
+  }
+}
+
+// Each begins with a space.
+pub fn Density.options(self) -> Text {
+  var options = ""
+  if @ratio is some(limit) { options += " --far {as_ratio(limit)}" }
+  if @coverage is some(limit) { options += " --coverage {as_percent(limit)}" }
+  options
+}
+
+// The lines that are printed for a design.
+pub fn Case.report(self, design: Heights, density: Density) -> List<Text> {
+  (floor_cells, ground_cells) = (@floor_cells(design), built_cells(design))
+  var broken = @breaches(design)
+  for (name, cells) in [
+    ("floor area ratio", excess(floor_cells, design.size, density.ratio)),
+    ("coverage", excess(ground_cells, design.size, density.coverage)),
+  ] {
+    if cells > 0 { broken.push("breaks {name} by {@area(cells)} m²") }
+  }
+
+  measures: List<Text> = [
+    "",
+    "lot area: {@area(design.size)} m²",
+    "floor area ratio: {as_ratio(share(floor_cells, design.size))}",
+    "coverage: {as_percent(share(ground_cells, design.size))}%",
+  ]
+  verdict: Text = if broken.is_empty() { "complies" } else { "does not comply" }
+  @floor_table(design) + measures + broken + [verdict]
 }
 
 // Flat or empty envelopes would let the tests that use these cases pass without trying much.
