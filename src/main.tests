@@ -1,7 +1,7 @@
 // These tests run the real main on a simulated machine.
 import random
 import server/scenarios { CommandResult, check_all_or_nothing, read_file, run_command }
-import ./light_model { Scene, toward_sun }
+import ./light_model { Scene, SunAngles }
 import ./model { Case, Heights, Permille, Shortfall, as_percent }
 import ./saved_map { SavedMap }
 
@@ -123,35 +123,52 @@ test "it saves a picture for the chosen sun, and still prints the floors" with s
   })
 }
 
-type Bearing = Int where 0 <= it <= 360
-type Elevation = Int where 0 <= it <= 90
+// Runs the command with the design, if there is one, and returns the picture that it saves. Neither
+// the picture nor the sun may change what it prints, or its exit code.
+fn save_map(lot: Str, options: Str, design: Str? = none, sun: SunAngles? = none) -> SavedMap {
+  angles = sun.map(at => "--sun-azimuth {at.azimuth} --sun-altitude {at.altitude}") else ""
+  results = ["{options} {angles} -o map.svg", "{options}"].map(command => {
+    if design is some(csv) {
+      run_design(lot, csv, command)
+    } else {
+      run_command(command, input: lot)
+    }
+  })
 
-fn save_map(options: Str, input: Str, azimuth: Int, altitude: Int) -> SavedMap {
-  sun = "--sun-azimuth {azimuth} --sun-altitude {altitude}"
-  expect run_command("{options} {sun} -o map.svg", input).exit_code == 0
+  expect results[0] == results[1]
+  expect results[0].exit_code == 0 or (results[0].exit_code == 4 and design is not none)
   SavedMap(read_file("map.svg") else panic("the picture wasn't saved"))
 }
 
-test "each cell of the saved picture has the color of a plain model" (
-  seed: u16,
-  azimuth: Bearing,
-  altitude: Elevation,
-) with scenarios {
+// The same, for a generated case.
+fn save_case(case: Case, sun: SunAngles, design: Heights? = none) -> SavedMap {
+  csv = design.map(heights => model.csv(heights))
+  save_map(case.plan(), case.options(), csv, sun)
+}
+
+// Each roof has the model's color, and each other cell has the one beside `yard` in the legend.
+fn expect_model_colors(map: SavedMap, scene: Scene, yard: Str) {
+  (fills, ramp) = (map.fills(), map.ramp())
+  expect Set.of(fills.keys()) == Set.of(scene.heights.keys())
+  for (x, y), fill in fills {
+    if scene.heights[(x, y)] == 0 {
+      expect fill == map.key(yard)
+    } else {
+      // Rounding moves a channel by up to a half, and the program's F32s by far less.
+      for channel, exact in scene.roof(x, y, ramp) {
+        expect (F64(fill[channel]) - exact).abs() < 0.51
+      }
+    }
+  }
+}
+
+test "each cell of the saved picture has the color of a plain model" (seed: u16, sun: SunAngles)
+    with scenarios {
   case = Case(seed)
   heights = case.heights()
   with_tool(() => {
-    map = save_map(case.options(), case.plan(), azimuth, altitude)
-    scene = Scene { heights, cell_size: case.cell_size, azimuth, altitude, ramp: map.ramp() }
-    fills = map.fills()
-    expect Set.of(fills.keys()) == Set.of(heights.keys())
-    for (x, y), fill in fills {
-      if heights[(x, y)] == 0 {
-        expect fill == map.key("Kept clear")
-      } else {
-        // Rounding moves a channel by up to a half, and the program's F32s by far less.
-        for channel, exact in scene.roof(x, y) { expect (F64(fill[channel]) - exact).abs() < 0.51 }
-      }
-    }
+    map = save_case(case, sun)
+    expect_model_colors(map, Scene { heights, cell_size: case.cell_size, sun }, "Kept clear")
   })
 }
 
@@ -162,8 +179,8 @@ test "in the saved picture, the face toward the sun is the brightest" with scena
   faces = [(4, 2), (6, 4), (4, 6), (2, 4)]  // north, east, south and west
   quarter = each(0..4)
   with_tool(() => {
-    fills =
-      save_map("--street-wall 600 --street-slope 1 --cap 5000", island, quarter * 90, 30).fills()
+    sun = SunAngles { azimuth: quarter * 90, altitude: 30 }
+    fills = save_map(island, "--street-wall 600 --street-slope 1 --cap 5000", sun: sun).fills()
     lit = faces.map(face => fills[face].sum())
     expect lit[quarter] > lit[(quarter + 1) % 4] > lit[(quarter + 2) % 4]
     expect lit[(quarter + 1) % 4] == lit[(quarter + 3) % 4]
@@ -176,22 +193,22 @@ test "at any cell size, a saved slope is brightest when the sun shines straight 
   options = "--street-wall 600 --street-slope 1.732 --cap 9000 --cell-size {each(25, 100, 700)}"
   with_tool(() => {
     lit = [15, 30, 45].map(
-      altitude => save_map(options, island, 270, altitude).fills()[(2, 4)].sum()
+      altitude => save_map(island, options, sun: SunAngles { azimuth: 270, altitude })
+        .fills()[(2, 4)]
+        .sum()
     )
     expect lit[0] < lit[1] and lit[1] > lit[2]
   })
 }
 
-test "the saved shadows and the compass agree on where the sun is" (
-  seed: u16,
-  azimuth: Bearing,
-  altitude: Elevation,
-) with scenarios {
+test "the saved shadows and the compass agree on where the sun is" (seed: u16, sun: SunAngles)
+    with scenarios {
   case = Case(seed)
   built = case.heights().filter((_, height) => height > 0)
-  (sun_x, sun_y) = toward_sun(azimuth)
+  scene = Scene { heights: built, cell_size: case.cell_size, sun }
+  (sun_x, sun_y) = sun.toward()
   with_tool(() => {
-    map = save_map(case.options(), case.plan(), azimuth, altitude)
+    map = save_case(case, sun)
     (east, south) = map.sun()
     expect (east - 34 * sun_x).abs() < 0.06 and (south - 34 * sun_y).abs() < 0.06
 
@@ -199,8 +216,7 @@ test "the saved shadows and the compass agree on where the sun is" (
     expect Set.of(shadows.keys()) == Set.of(built.keys())
     for cell, (reach_x, reach_y) in shadows {
       // One that would be twice as long as the map is wide is cut off there.
-      cells_high = F64(built[cell]) / F64(case.cell_size)
-      length = min(cells_high / F64(altitude).to_radians().tan(), 2 * map.view().size)
+      length = min(scene.shadow_length(built[cell]), 2 * map.view().size)
       expect (reach_x + length * sun_x).abs() < 0.01 and (reach_y + length * sun_y).abs() < 0.01
     }
   })
@@ -208,13 +224,12 @@ test "the saved shadows and the compass agree on where the sun is" (
 
 test "the saved map shows the whole lot to scale, with each edge in its legend's color" (
   seed: u16,
-  azimuth: Bearing,
-  altitude: Elevation,
+  sun: SunAngles,
 ) with scenarios {
   case = Case(seed)
   (left, top) = case.corner()
   with_tool(() => {
-    map = save_map(case.options(), case.plan(), azimuth, altitude)
+    map = save_case(case, sun)
     view = map.view()
     (pixels, meters) = map.scale_bar()
     expect (pixels - meters * 100 / F64(case.cell_size) * 720 / view.size).abs() < 0.06
@@ -245,18 +260,16 @@ test "the legend has room for a tiny lot's scale bar, and for a sun with many di
     with scenarios {
   sun = "--sun-azimuth 163.482117 --sun-altitude 41.257339"
   with_tool(() => {
-    expect run_command("{rules} {sun} --cell-size 1 -o a.svg", input: " R\nI#I\n S").exit_code == 0
-    svg = read_file("a.svg") else ""
-    expect SavedMap(svg).scale_bar().0 <= 196
-    expect svg.contains(">Sun at 163.48°, 41.26° up<")
+    map = save_map(" R\nI#I\n S", "{rules} {sun} --cell-size 1")
+    expect map.scale_bar().0 <= 196
+    expect map.says("Sun at 163.48°, 41.26° up")
   })
 }
 
 test "the sun is in the northwest and 45 degrees up, unless it's moved" with scenarios {
   with_tool(() => {
-    _ = save_map(rules, plan, 315, 45)
-    expect run_command("lot {rules} -o default.svg").exit_code == 0
-    expect read_file("default.svg") == read_file("map.svg")
+    expect save_map(plan, rules)
+      == save_map(plan, rules, sun: SunAngles { azimuth: 315, altitude: 45 })
   })
 }
 
@@ -318,13 +331,17 @@ test "a number that's out of range is refused by its option's name" with scenari
   })
 }
 
-// The lot and the rules of the ticket that asked for --proposal.
+// Three cells wide and four deep. `block_rules` allow 600, 750, 900 and 900 cm from the street
+// back.
 const block = " RRR\nI###I\nI###I\nI###I\nI###I\n SSS\n"
-const notched = "   RR\n II##I\nI####I\nI####I\n SSSS\n"
 const block_rules = "--street-wall 600 --street-slope 1.5 --cap 900"
 const low_design = "300,300,300\n".repeat(4)
 
-fn check(lot: Str, design: Str, options: Str) -> CommandResult {
+// Four cells wide and three deep, without the first two of its rear row.
+const notched = "   RR\n II##I\nI####I\nI####I\n SSSS\n"
+
+// Checks a design against a lot. They're left in design.csv and lot.txt.
+fn run_design(lot: Str, design: Str, options: Str) -> CommandResult {
   scenarios.write_file("lot.txt", lot)
   scenarios.write_file("design.csv", design)
   run_command("lot.txt --proposal design.csv {options}")
@@ -332,7 +349,8 @@ fn check(lot: Str, design: Str, options: Str) -> CommandResult {
 
 test "a design's floors are printed in place of the envelope's" with scenarios {
   with_tool(() => {
-    expect check(notched, "0,,299,1\n600,600,600,\n300,300,0,0", block_rules).stdout.lines()[..4]
+    expect run_design(notched, "0,,299,1\n600,600,600,\n300,300,0,0", block_rules).stdout
+        .lines()[..4]
       == [
         "floor  from cm  to cm  cells  area m²",
         "    1        0    300      5     5.00",
@@ -360,7 +378,7 @@ test "a wrong design exits with 1 and says where, and nothing is printed or save
         "row 2, column 3 of the design: expected digits, up to 1000000 cm, or nothing",
       ),
     ] {
-      expect check(lot, design, "{block_rules} -o a.svg")
+      expect run_design(lot, design, "{block_rules} -o a.svg")
         == CommandResult { exit_code: 1, stderr: "envelope: {message}\n" }
       expect read_file("a.svg") == "old"
     }
@@ -379,7 +397,7 @@ test "a design that can't be read, or that comes with --heights, exits with 2" w
   with_tool(() => {
     expect run_command("lot {rules} --proposal x -o a.svg")
       == CommandResult { exit_code: 2, stderr: "envelope: \"x\": no such file or folder\n" }
-    refused = check(block, low_design, "{block_rules} --heights -o a.svg")
+    refused = run_design(block, low_design, "{block_rules} --heights -o a.svg")
     expect refused.exit_code == 2 and refused.stdout == "" and refused.stderr.contains("--heights")
     expect read_file("a.svg") is none
   })
@@ -388,7 +406,7 @@ test "a design that can't be read, or that comes with --heights, exits with 2" w
 test "a design's picture replaces neither the design nor the plan" with scenarios {
   with_tool(() => {
     for (out, name) in [("design.csv", "design"), ("lot.txt", "plan")] {
-      expect check(block, low_design, "{block_rules} -o {out}") == CommandResult {
+      expect run_design(block, low_design, "{block_rules} -o {out}") == CommandResult {
         exit_code: 2,
         stderr: "envelope: the picture would replace the {name}\n",
       }
@@ -431,14 +449,14 @@ test "a cell counts under every limit that it breaks" with scenarios {
 
     """
   with_tool(() => {
-    expect check(corner, design, options) == CommandResult { exit_code: 4, stdout }
+    expect run_design(corner, design, options) == CommandResult { exit_code: 4, stdout }
   })
 }
 
 test "a plane that starts at the ground isn't taken for a setback" with scenarios {
   options = "--street-wall 0 --street-slope 1 --cap 900 --street-setback 1"
   with_tool(() => {
-    expect findings(check(block, ",,\n,,\n,7,\n,,5\n", options).stdout).last_items(3) == [
+    expect findings(run_design(block, ",,\n,,\n,7,\n,,5\n", options).stdout).last_items(3) == [
       "breaks street setback on 1 cell, by up to 5 cm (row 4, column 3)",
       "breaks street plane on 1 cell, by up to 7 cm (row 3, column 2)",
       "does not comply",
@@ -449,7 +467,7 @@ test "a plane that starts at the ground isn't taken for a setback" with scenario
 test "a large count of cells has no commas" with scenarios {
   long = " {"R".repeat(1000)}\nI{"#".repeat(1000)}I\n {"S".repeat(1000)}"
   with_tool(() => {
-    expect findings(check(long, "2000,".repeat(999) + "2000", block_rules).stdout)
+    expect findings(run_design(long, "2000,".repeat(999) + "2000", block_rules).stdout)
       .has("breaks cap on 1000 cells, by up to 1100 cm (row 1, column 1)")
   })
 }
@@ -461,12 +479,12 @@ test "what --heights prints complies, and a centimeter more on any one cell does
   case = Case(seed)
   with_tool(() => {
     envelope = run_command("{case.options()} --heights", input: case.plan()).stdout
-    expect check(case.plan(), envelope, case.options()).exit_code == 0
+    expect run_design(case.plan(), envelope, case.options()).exit_code == 0
 
     var heights = case.heights()
     cell = heights.keys()[Int(pick) % heights.size]
     heights[cell] += 1
-    expect check(case.plan(), model.csv(heights), case.options()).exit_code == 4
+    expect run_design(case.plan(), model.csv(heights), case.options()).exit_code == 4
   })
 }
 
@@ -481,7 +499,7 @@ test "any design under any limits gets a plain model's report" (
   density = case.density(design, ratio_short, coverage_short)
   report = case.report(design, density)
   with_tool(() => {
-    checked = check(case.plan(), model.csv(design), case.options() + density.options())
+    checked = run_design(case.plan(), model.csv(design), case.options() + density.options())
     expect single_spaced(checked.stdout) == report
     expect checked.exit_code == if report.has("complies") { 0 } else { 4 }
   })
@@ -504,7 +522,7 @@ test "a design that meets every limit exactly complies" with scenarios {
 
     """
   with_tool(() => {
-    expect check(block, design, options) == CommandResult { stdout }
+    expect run_design(block, design, options) == CommandResult { stdout }
   })
 }
 
@@ -529,7 +547,7 @@ test "the ratio and the coverage are listed after the heights" with scenarios {
 
     """
   with_tool(() => {
-    expect check(block, design, options) == CommandResult { exit_code: 4, stdout }
+    expect run_design(block, design, options) == CommandResult { exit_code: 4, stdout }
   })
 }
 
@@ -551,7 +569,7 @@ test "a cell that's too low for a floor still covers the ground" with scenarios 
 
     """
   with_tool(() => {
-    expect check(notched, design, options)
+    expect run_design(notched, design, options)
       == CommandResult { exit_code: 4, stdout, stderr: warning_for(3, "0") }
   })
 }
@@ -570,7 +588,7 @@ test "an empty design meets limits of 0" with scenarios {
 
     """
   with_tool(() => {
-    expect check(notched, design, options) == CommandResult { stdout }
+    expect run_design(notched, design, options) == CommandResult { stdout }
   })
 }
 
@@ -591,27 +609,19 @@ test "a ratio needs a design, and a ratio or a coverage has to be in range" with
       ("--coverage", "100.1"),
       ("--coverage", "75.05"),
     ] {
-      refused = check(block, low_design, "{block_rules} {option} {value}")
+      refused = run_design(block, low_design, "{block_rules} {option} {value}")
       expect refused.exit_code == 2 and refused.stdout == "" and refused.stderr.contains(option)
       expect run_command("lot {rules} {option} {value}") == refused
     }
 
-    expect check(block, low_design, "{block_rules} --far 1000 --coverage 100").exit_code == 0
+    expect run_design(block, low_design, "{block_rules} --far 1000 --coverage 100").exit_code == 0
   })
-}
-
-fn save_design(case: Case, design: Heights, azimuth: Int, altitude: Int) -> SavedMap {
-  sun = "--sun-azimuth {azimuth} --sun-altitude {altitude}"
-  expect check(case.plan(), model.csv(design), "{case.options()} {sun} -o map.svg")
-    == check(case.plan(), model.csv(design), case.options())
-  SavedMap(read_file("map.svg") else panic("the picture wasn't saved"))
 }
 
 test "a design's picture has a plain model's colors, and marks just the cells that are too high" (
   seed: u16,
   design_seed: u16,
-  azimuth: Bearing,
-  altitude: Elevation,
+  sun: SunAngles,
 ) with scenarios {
   case = Case(seed)
   (allowed, design) = (case.heights(), case.design(design_seed))
@@ -626,26 +636,13 @@ test "a design's picture has a plain model's colors, and marks just the cells th
   }
 
   with_tool(() => {
-    map = save_design(case, design, azimuth, altitude)
+    map = save_case(case, sun, design)
     expect map.marked() == too_high and map.mark_outline() == outline
-
-    scene = Scene {
-      heights: design,
-      cell_size: case.cell_size,
-      azimuth,
-      altitude,
-      ramp: map.ramp(),
-    }
-
-    fills = map.fills()
-    expect Set.of(fills.keys()) == Set.of(design.keys())
-    for (x, y), fill in fills {
-      if design[(x, y)] == 0 {
-        expect fill == map.key("Not built on")
-      } else {
-        for channel, exact in scene.roof(x, y) { expect (F64(fill[channel]) - exact).abs() < 0.51 }
-      }
-    }
+    expect_model_colors(
+      map,
+      Scene { heights: design, cell_size: case.cell_size, sun },
+      "Not built on",
+    )
   })
 }
 
@@ -658,14 +655,13 @@ test "a design's legend speaks of the design, and gives the whole verdict" with 
       (",,\n,,\n,,\n,,1200\n", "", "Does not comply", "12 m"),
       (",,\n,,\n,,\n,,\n", "", "Complies", "Nothing is proposed"),
     ] {
-      _ = check(block, design, "{block_rules} {limits} -o a.svg")
-      svg = read_file("a.svg") else ""
-      words = SavedMap(svg).labels().map(((label, _)) => label)
-      expect svg.contains("<title>Proposed building</title>")
+      map = save_map(block, "{block_rules} {limits}", design)
+      words = map.labels().map(((label, _)) => label)
+      expect map.text.contains("<title>Proposed building</title>")
       expect words[..2] == ["Proposed building", verdict]
       expect words.has(key) and words.has("Above allowed height")
       for untrue in ["Zoning envelope", "Allowed height", "Kept clear", "Nothing may be built"] {
-        expect not svg.contains(untrue)
+        expect not map.text.contains(untrue)
       }
     }
   })
@@ -674,7 +670,7 @@ test "a design's legend speaks of the design, and gives the whole verdict" with 
 test "a design's picture is saved whole or not at all, and one that can't be exits with 3"
     with scenarios {
   with_tool(() => {
-    expect check(block, low_design, "{block_rules} --far 0 -o nowhere/a.svg").exit_code == 3
+    expect run_design(block, low_design, "{block_rules} --far 0 -o nowhere/a.svg").exit_code == 3
     check_all_or_nothing("lot.txt {block_rules} --proposal design.csv -o a.svg")
   })
 }
@@ -682,15 +678,14 @@ test "a design's picture is saved whole or not at all, and one that can't be exi
 test "the second color is on the ground that the design shades and the envelope wouldn't" (
   seed: u16,
   design_seed: u16,
-  azimuth: Bearing,
-  altitude: Elevation,
+  sun: SunAngles,
 ) with scenarios {
   case = Case(seed)
   design = case.design(design_seed)
-  built = Scene { heights: design, cell_size: case.cell_size, azimuth, altitude, ramp: [] }
+  built = Scene { heights: design, cell_size: case.cell_size, sun }
   allowed = Scene { ..built, heights: case.heights() }
   with_tool(() => {
-    map = save_design(case, design, azimuth, altitude)
+    map = save_case(case, sun, design)
     view = map.view()
     var rng = random.new(seed)
     points = List.filled_by(200, _ => {
@@ -712,10 +707,11 @@ test "the second color is on the ground that the design shades and the envelope 
 test "a tower's extra shadow starts where the envelope's ends, in the legend's color"
     with scenarios {
   // The envelope is 1 m high, so under this sun it shades one cell to the east of the lot.
-  options = "--street-wall 100 --street-slope 0 --cap 100 --sun-azimuth 270 -o a.svg"
+  options = "--street-wall 100 --street-slope 0 --cap 100 --sun-azimuth 270"
+  (lot, design) = (" RRRR\nI####I\n SSSS", "600,,,")
   with_tool(() => {
-    expect check(" RRRR\nI####I\n SSSS", "600,,,", options).exit_code == 4
-    map = SavedMap(read_file("a.svg") else "")
+    expect run_design(lot, design, options).exit_code == 4
+    map = save_map(lot, options, design)
     expect map.in_extra_shadow([1.5, 4.9, 5.1, 6.9, 7.1].map(x => (x, 0.5)))
       == [false, false, true, true, false]
     expect map.key("Shadow beyond the") == map.extra_shadow_color()
@@ -752,10 +748,8 @@ test "the coverage is rounded down to whole cells, and leaves the picture alone"
 
     """
   with_tool(() => {
-    expect run_command("{stepped_rules} --coverage 66.6 -o map.svg", input: block)
-      == CommandResult { stdout }
-    expect run_command("{stepped_rules} -o whole.svg", input: block).exit_code == 0
-    expect read_file("map.svg") == read_file("whole.svg")
+    expect run_command("{stepped_rules} --coverage 66.6", input: block) == CommandResult { stdout }
+    expect save_map(block, "{stepped_rules} --coverage 66.6") == save_map(block, stepped_rules)
   })
 }
 
@@ -836,7 +830,7 @@ test "under any coverage, the table is that of a building that complies" (
   with_tool(() => {
     printed = run_command(options, input: case.plan()).stdout
     expect single_spaced(printed) == case.coverage_report(limit)
-    expect check(case.plan(), model.csv(case.building_within(limit)), options).exit_code == 0
+    expect run_design(case.plan(), model.csv(case.building_within(limit)), options).exit_code == 0
   })
 }
 
@@ -858,11 +852,6 @@ const corner_rules = "--street-setback 2 --side-setback 3 --rear-setback 6 --str
 
 const off_map = "Shadow runs off the map"
 
-fn design_map(lot: Str, design: Str, options: Str) -> SavedMap {
-  expect check(lot, design, "{options} -o map.svg").exit_code is 0 | 4
-  SavedMap(read_file("map.svg") else panic("the picture wasn't saved"))
-}
-
 test "a design of three times the allowed height shows all of its violet" with scenarios {
   lot = " {"R".repeat(20)}\n" + "I{"#".repeat(20)}I\n".repeat(30) + " {"S".repeat(20)}\n"
   design = ("9000,".repeat(19) + "9000\n").repeat(30)
@@ -883,10 +872,10 @@ test "a design of three times the allowed height shows all of its violet" with s
 
     """
   with_tool(() => {
-    expect check(lot, design, options) == CommandResult { exit_code: 4, stdout }
+    expect run_design(lot, design, options) == CommandResult { exit_code: 4, stdout }
 
     // The shadow is 90 m long, so it ends 63.64 m east and south of the lot's far corner.
-    map = design_map(lot, design, options)
+    map = save_map(lot, options, design)
     expect map.in_extra_shadow([(83.6, 93.6), (83.7, 93.7)]) == [true, false]
     expect map.view().holds(0, 0) and map.view().holds(83.7, 93.7)
     expect not map.says(off_map)
@@ -896,7 +885,7 @@ test "a design of three times the allowed height shows all of its violet" with s
 test "README.md's tower keeps its violet at a winter noon" with scenarios {
   with_tool(() => {
     // The tower is 30 m high, so its shadow ends 61.5 m north of its north wall, at row 16.
-    map = design_map(corner_plan, tower, "{corner_rules} --sun-azimuth 180 --sun-altitude 26")
+    map = save_map(corner_plan, corner_rules, tower, SunAngles { azimuth: 180, altitude: 26 })
     expect map.in_extra_shadow([(26.0, -46.4), (26.0, -46.6)]) == [true, false]
     expect map.view().holds(26, -46.6) and not map.says(off_map)
   })
@@ -904,8 +893,10 @@ test "README.md's tower keeps its violet at a winter noon" with scenarios {
 
 test "an envelope's picture says so when a low sun's shadow runs off it" with scenarios {
   with_tool(() => {
-    expect save_map(corner_rules, corner_plan, 180, 26).says(off_map)
-    expect not save_map(corner_rules, corner_plan, 240, 50).says(off_map)
+    (low, high) =
+      (SunAngles { azimuth: 180, altitude: 26 }, SunAngles { azimuth: 240, altitude: 50 })
+    expect save_map(corner_plan, corner_rules, sun: low).says(off_map)
+    expect not save_map(corner_plan, corner_rules, sun: high).says(off_map)
   })
 }
 
@@ -917,18 +908,14 @@ fn longer_side(heights: Heights) -> F64 {
 test "any picture says that its shadow runs off the map exactly when it does" (
   seed: u16,
   design_seed: u16?,
-  azimuth: Bearing,
-  altitude: Elevation,
+  sun: SunAngles,
 ) with scenarios {
   case = Case(seed)
-  heights = if design_seed is some(given) { case.design(given) } else { case.heights() }
-  scene = Scene { heights, cell_size: case.cell_size, azimuth, altitude, ramp: [] }
+  design = design_seed.map(given => case.design(given))
+  heights = design else case.heights()
+  scene = Scene { heights, cell_size: case.cell_size, sun }
   with_tool(() => {
-    map = if design_seed is none {
-      save_map(case.options(), case.plan(), azimuth, altitude)
-    } else {
-      save_design(case, heights, azimuth, altitude)
-    }
+    map = save_case(case, sun, design)
 
     // A shadow that ends within a thousandth of a cell of the map's edge can go either way.
     is_said = map.says(off_map)
@@ -941,16 +928,15 @@ test "any design that's too high has its shadow on the map, up to five times the
   seed: u16,
   design_seed: u16,
   pick: u16,
-  azimuth: Bearing,
-  altitude: Elevation,
+  sun: SunAngles,
 ) with scenarios {
   case = Case(seed)
   var design = case.design(design_seed)
   cell = design.keys()[Int(pick) % design.size]
   design[cell] = max(design[cell], case.heights()[cell] + 1)
-  scene = Scene { heights: design, cell_size: case.cell_size, azimuth, altitude, ramp: [] }
+  scene = Scene { heights: design, cell_size: case.cell_size, sun }
   with_tool(() => {
-    view = save_design(case, design, azimuth, altitude).view()
+    view = save_case(case, sun, design).view()
     for (x, y) in scene.shadow_corners(5 * longer_side(design)) { expect view.holds(x, y) }
     for (x, y), _ in design {
       expect view.holds(F64(x), F64(y)) and view.holds(F64(x + 1), F64(y + 1))
@@ -963,12 +949,12 @@ test "any design that's too high has its shadow on the map, up to five times the
 
 test "a map with no cell too high stays close to the lot, whatever the verdict" with scenarios {
   // The lot is 4 m deep, and the map has room for 2.4 m of shadow and a margin of 12%.
-  options = "{block_rules} --sun-azimuth 0 --sun-altitude 5"
+  sun = SunAngles { azimuth: 0, altitude: 5 }
   with_tool(() => {
-    view = save_map(block_rules, block, 0, 5).view()
+    view = save_map(block, block_rules, sun: sun).view()
     expect (view.size - 6.4 * 1.12).abs() < 0.001
     for limits in ["", "--far 0", "--coverage 0"] {
-      map = design_map(block, low_design, "{options} {limits}")
+      map = save_map(block, "{block_rules} {limits}", low_design, sun)
       expect map.view() == view and map.says(off_map)
     }
   })
@@ -994,7 +980,7 @@ test "a design that's cut off in its last entry still complies, but with a warni
 
     """
   with_tool(() => {
-    expect check(block, "900,900,900\n900,900,900\n750,750,750\n600,600,90", block_rules)
+    expect run_design(block, "900,900,900\n900,900,900\n750,750,750\n600,600,90", block_rules)
       == CommandResult { stdout, stderr: warning_for(4, "90") }
   })
 }
@@ -1017,9 +1003,9 @@ test "a whole design with no last newline gets the warning too, whatever its ver
 
     """
   with_tool(() => {
-    expect check(block, design, block_rules)
+    expect run_design(block, design, block_rules)
       == CommandResult { exit_code: 4, stdout, stderr: warning_for(4, "900") }
-    expect check(block, "{design}\n", block_rules) == CommandResult { exit_code: 4, stdout }
+    expect run_design(block, "{design}\n", block_rules) == CommandResult { exit_code: 4, stdout }
   })
 }
 
@@ -1044,13 +1030,13 @@ test "a design that's cut off at any byte is refused or warned about, and a whol
   last = rows[depth - 1][width - 1]
   last_start = whole.size - newline.size - last.size
   with_tool(() => {
-    expect check(lot, whole, block_rules).stderr == ""
+    expect run_design(lot, whole, block_rules).stderr == ""
     for size in 0..whole.size {
       scenarios.write_file("design.csv", whole.bytes[..size])
       cut = run_command("lot.txt --proposal design.csv {block_rules}")
       kept = size - last_start
       if 0 <= kept <= last.size and (width > 1 or kept > 0) {
-        ended = check(lot, "{whole[..size]}\n", block_rules)
+        ended = run_design(lot, "{whole[..size]}\n", block_rules)
         expect cut == CommandResult { ..ended, stderr: warning_for(depth, last[..kept]) }
       } else {
         expect cut.exit_code == 1 and cut.stdout == "" and not cut.stderr.contains("warning")
@@ -1063,8 +1049,8 @@ test "the warning leaves the picture alone, and is printed even if that can't be
     with scenarios {
   cut = low_design.trim_end()
   with_tool(() => {
-    expect design_map(block, cut, block_rules) == design_map(block, low_design, block_rules)
-    unsaved = check(block, cut, "{block_rules} -o nowhere/a.svg")
+    expect save_map(block, block_rules, cut) == save_map(block, block_rules, low_design)
+    unsaved = run_design(block, cut, "{block_rules} -o nowhere/a.svg")
     expect unsaved.exit_code == 3 and unsaved.stderr.starts_with(warning_for(4, "300"))
   })
 }
@@ -1143,7 +1129,7 @@ test "of any other option that's given twice, the last counts" with scenarios {
 
   with_tool(() => {
     outcomes = ["{first} {option} {last}", "{last}", "{first}"].map(values => {
-      checked = check(corner_plan, tower, "{corner_rules} {option} {values} -o a.svg -o b.svg")
+      checked = run_design(corner_plan, tower, "{corner_rules} {option} {values} -o a.svg -o b.svg")
       (checked, read_file("b.svg"))
     })
 
@@ -1162,7 +1148,7 @@ test "a second cap overrides the first" with scenarios {
 test "README.md's tower under two suns keeps its own violet in one page" with scenarios {
   with_tool(() => {
     page = [240, 120].map(azimuth => {
-      design_map(corner_plan, tower, "{corner_rules} --sun-azimuth {azimuth} --sun-altitude 50")
+      save_map(corner_plan, corner_rules, tower, SunAngles { azimuth, altitude: 50 })
     })
 
     for map in page { expect map.paints_in(page) == map.paints_in([map]) }
@@ -1174,9 +1160,8 @@ data Exhibit { has_other_lot: Bool, design: Span?, quarter: Span, is_sun_low: Bo
 
 fn Exhibit.save(self, seed: u16) -> SavedMap {
   case = Case { ..Case(if @has_other_lot { ~seed } else { seed }), cap: 400 * @cap }
-  (azimuth, altitude) = (90 * @quarter, if @is_sun_low { 10 } else { 60 })
-  design = @design else return save_map(case.options(), case.plan(), azimuth, altitude)
-  save_design(case, case.design(seed ^ u16(design)), azimuth, altitude)
+  sun = SunAngles { azimuth: 90 * @quarter, altitude: if @is_sun_low { 10 } else { 60 } }
+  save_case(case, sun, @design.map(design => case.design(seed ^ u16(design))))
 }
 
 test "any picture is painted the same beside any others as alone, and is saved the same again" (
@@ -1211,8 +1196,8 @@ test "a picture with nothing hatched says why the design doesn't comply" with sc
 
     """
   with_tool(() => {
-    expect check(block, design, options) == CommandResult { exit_code: 4, stdout }
-    map = design_map(block, design, options)
+    expect run_design(block, design, options) == CommandResult { exit_code: 4, stdout }
+    map = save_map(block, options, design)
     expect map.marked().is_empty()
     expect map.labels()[1..4].map(((words, _)) => words)
       == ["Does not comply", over_ratio, over_coverage]
@@ -1229,8 +1214,8 @@ test "any design's picture shows just the reasons that its report gives" (
   design = case.design(design_seed)
   options = case.options() + case.density(design, ratio_short, coverage_short).options()
   with_tool(() => {
-    report = check(case.plan(), model.csv(design), options).stdout
-    map = design_map(case.plan(), model.csv(design), options)
+    report = run_design(case.plan(), model.csv(design), options).stdout
+    map = save_map(case.plan(), options, model.csv(design))
     has_hatching = not map.marked().is_empty()
     expect map.says("Does not comply")
       == (has_hatching or map.says(over_ratio) or map.says(over_coverage))
@@ -1244,12 +1229,13 @@ test "nothing in the legend overlaps or leaves it, whichever of its lines it has
   lot = " RR\nI##W\n SS\n"
   (is_design, is_sun_low) = (each(false, true), each(false, true))
   (far, coverage) = (each(0, 9), each(0, 100))
-  (options, altitude) = ("{block_rules} --coverage {coverage}", if is_sun_low { 1 } else { 89 })
+  options = "{block_rules} --coverage {coverage}"
+  sun = SunAngles { azimuth: 315, altitude: if is_sun_low { 1 } else { 89 } }
   with_tool(() => {
     map = if is_design {
-      design_map(lot, "600,700\n", "{options} --far {far} --sun-altitude {altitude}")
+      save_map(lot, "{options} --far {far}", "600,700\n", sun)
     } else {
-      save_map(options, lot, 315, altitude)
+      save_map(lot, options, sun: sun)
     }
 
     expect ["Street", "Wide street", "Side", "Rear"].all(kind => map.says(kind))

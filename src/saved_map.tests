@@ -3,9 +3,10 @@
 // Red, green and blue, from 0 to 255.
 pub type Color = [Int; 3]
 
-pub type SavedMap { svg: Text }
+// `text` is as it was saved, and `svg` has just one kind of quote.
+pub type SavedMap { pub readonly text: Text, svg: Text }
 
-pub fn SavedMap.new(svg: Str) -> SavedMap { SavedMap { svg: svg.replace("'", `"`) } }
+pub fn SavedMap.new(text: Str) -> SavedMap { SavedMap { text, svg: text.replace("'", `"`) } }
 
 fn between(text: Str, start: Str, end: Str) -> Text {
   (_, some(rest)) = text.cut_text(start) else panic("the picture has no {start}")
