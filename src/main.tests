@@ -4,113 +4,16 @@ import server/scenarios { CommandResult, check_all_or_nothing, read_file, run_co
 import ./light_model { Scene, SunAngles }
 import ./model { Case, Heights, Permille, Shortfall, as_percent }
 import ./saved_map { SavedMap }
+import ./end_to_end/helpers {
+  expect_model_colors, off_map, run_design, save_case, save_map, single_spaced, warning_for,
+}
+import ./end_to_end/samples {
+  block, block_rules, corner_plan, corner_rules, low_design, notched, plan, rules, tower,
+}
 
-const plan = """
-  .RRRR
-  I####I
-  I####I
-  I####I
-  I####I
-  I####I
-  I####I
-  .SSSS
-  """
-
-const rules = "--street-wall 600 --street-slope 3 --cap 1300"
-
-fn with_tool(scene: fn()) {
+// Runs the scene on a simulated machine that has the real main, and `plan` in the file "lot".
+pub fn with_tool(scene: fn()) {
   scenarios.run(main, autostart: false, files: [("lot", plan)], scene)
-}
-
-// The lines, with one space between their words, as the model writes them.
-fn single_spaced(printed: Str) -> List<Text> {
-  printed.lines().map(line => line.words().list().join(" "))
-}
-
-test "it prints the floors of a lot in a file or on standard input" with scenarios {
-  // Two cells wide, and 600, 900 and 1200 cm high from the street back.
-  setbacks = "--street-setback 1 --side-setback 1 --rear-setback 2"
-  stdout = """
-    floor  from cm  to cm  cells  area m²
-        1        0    300      6     6.00
-        2      300    600      6     6.00
-        3      600    900      4     4.00
-        4      900   1200      2     2.00
-    total                     18    18.00
-
-    """
-  with_tool(() => {
-    expect run_command("lot {rules} {setbacks}") == CommandResult { stdout }
-    expect run_command("{rules} {setbacks}", input: plan) == CommandResult { stdout }
-  })
-}
-
-test "the cell size and the floor height can be chosen" with scenarios {
-  // The rows are 600, 1200 and then 1300 cm high.
-  with_tool(() => {
-    expect run_command("lot {rules} --cell-size 200 --floor-height 650").stdout.lines()[1..] == [
-      "    1        0    650     20    80.00",
-      "    2      650   1300     16    64.00",
-      "total                     36   144.00",
-    ]
-  })
-}
-
-test "--heights prints each cell's height, and nothing outside the lot" with scenarios {
-  ell = "  RR\n I##I\nI###I\n SSS"
-  with_tool(() => {
-    expect run_command("{rules} --heights", input: ell)
-      == CommandResult { stdout: ",900,900\n600,600,600\n" }
-  })
-}
-
-test "each side's slope and setback reach that side" with scenarios {
-  options = "--side-slope 0.5 --rear-slope 0.2 --rear-setback 1 --heights"
-  with_tool(() => {
-    expect run_command("lot {rules} {options}").stdout.lines() == [
-      "0,0,0,0",
-      "600,600,600,600",
-      "600,620,620,600",
-      "600,640,640,600",
-      "600,650,650,600",
-      "600,600,600,600",
-    ]
-  })
-}
-
-test "a wide street has the street's setback, and its slope unless it's given one" with scenarios {
-  through = " IIIIIII\nS#######W\n IIIIIII"
-  command = "{rules} --street-setback 1 --heights"
-  with_tool(() => {
-    expect run_command(command, input: through).stdout == "0,600,900,1200,900,600,0\n"
-    expect run_command("{command} --wide-slope 5.6", input: through).stdout
-      == "0,600,900,1200,1160,600,0\n"
-  })
-}
-
-test "any lot under any options prints a plain model's heights and floors" (seed: u16)
-    with scenarios {
-  case = Case(seed)
-  heights = case.heights()
-  with_tool(() => {
-    expect run_command("{case.options()} --heights", input: case.plan())
-      == CommandResult { stdout: model.csv(heights) }
-    printed = run_command(case.options(), input: case.plan()).stdout
-    expect single_spaced(printed) == case.floor_table(heights)
-  })
-}
-
-test "a plan with an unmarked edge is refused, and the old picture is kept" with scenarios {
-  courtyard = " RRR\nI###I\nI#.#I\nI###I\n SSS"
-  with_tool(() => {
-    scenarios.write_file("a.svg", "old")
-    expect run_command("{rules} -o a.svg", input: courtyard) == CommandResult {
-      exit_code: 1,
-      stderr: "envelope: line 2, column 3: mark this cell's south edge as S or W (street), I (side) or R (rear)\n",
-    }
-
-    expect read_file("a.svg") == "old"
-  })
 }
 
 test "it saves a picture for the chosen sun, and still prints the floors" with scenarios {
@@ -121,45 +24,6 @@ test "it saves a picture for the chosen sun, and still prints the floors" with s
     expect svg.starts_with("<svg ") and svg.contains("Sun at 200.5°, 30° up")
     expect svg.contains(">13 m<")
   })
-}
-
-// Runs the command with the design, if there is one, and returns the picture that it saves. Neither
-// the picture nor the sun may change what it prints, or its exit code.
-fn save_map(lot: Str, options: Str, design: Str? = none, sun: SunAngles? = none) -> SavedMap {
-  angles = sun.map(at => "--sun-azimuth {at.azimuth} --sun-altitude {at.altitude}") else ""
-  results = ["{options} {angles} -o map.svg", "{options}"].map(command => {
-    if design is some(csv) {
-      run_design(lot, csv, command)
-    } else {
-      run_command(command, input: lot)
-    }
-  })
-
-  expect results[0] == results[1]
-  expect results[0].exit_code == 0 or (results[0].exit_code == 4 and design is not none)
-  SavedMap(read_file("map.svg") else panic("the picture wasn't saved"))
-}
-
-// The same, for a generated case.
-fn save_case(case: Case, sun: SunAngles, design: Heights? = none) -> SavedMap {
-  csv = design.map(heights => model.csv(heights))
-  save_map(case.plan(), case.options(), csv, sun)
-}
-
-// Each roof has the model's color, and each other cell has the one beside `yard` in the legend.
-fn expect_model_colors(map: SavedMap, scene: Scene, yard: Str) {
-  (fills, ramp) = (map.fills(), map.ramp())
-  expect Set.of(fills.keys()) == Set.of(scene.heights.keys())
-  for (x, y), fill in fills {
-    if scene.heights[(x, y)] == 0 {
-      expect fill == map.key(yard)
-    } else {
-      // Rounding moves a channel by up to a half, and the program's F32s by far less.
-      for channel, exact in scene.roof(x, y, ramp) {
-        expect (F64(fill[channel]) - exact).abs() < 0.51
-      }
-    }
-  }
 }
 
 test "each cell of the saved picture has the color of a plain model" (seed: u16, sun: SunAngles)
@@ -299,20 +163,6 @@ test "whatever fails, the picture is saved whole or not at all" with scenarios {
   with_tool(() => check_all_or_nothing("lot {rules} -o a.svg"))
 }
 
-test "a bad plan exits with 1, and one that can't be read with 2" with scenarios {
-  with_tool(() => {
-    expect run_command(rules, input: [0xff]).stderr
-      .starts_with("envelope: line 1, column 1: expected #")
-    expect run_command(rules) == CommandResult {
-      exit_code: 1,
-      stderr: "envelope: the plan has no cells: draw each one as #\n",
-    }
-
-    expect run_command("x {rules}")
-      == CommandResult { exit_code: 2, stderr: "envelope: \"x\": no such file or folder\n" }
-  })
-}
-
 test "a number that's out of range is refused by its option's name" with scenarios {
   with_tool(() => {
     for (option, value) in [
@@ -329,22 +179,6 @@ test "a number that's out of range is refused by its option's name" with scenari
       expect refused.exit_code == 2 and refused.stdout == "" and refused.stderr.contains(option)
     }
   })
-}
-
-// Three cells wide and four deep. `block_rules` allow 600, 750, 900 and 900 cm from the street
-// back.
-const block = " RRR\nI###I\nI###I\nI###I\nI###I\n SSS\n"
-const block_rules = "--street-wall 600 --street-slope 1.5 --cap 900"
-const low_design = "300,300,300\n".repeat(4)
-
-// Four cells wide and three deep, without the first two of its rear row.
-const notched = "   RR\n II##I\nI####I\nI####I\n SSSS\n"
-
-// Checks a design against a lot. They're left in design.csv and lot.txt.
-fn run_design(lot: Str, design: Str, options: Str) -> CommandResult {
-  scenarios.write_file("lot.txt", lot)
-  scenarios.write_file("design.csv", design)
-  run_command("lot.txt --proposal design.csv {options}")
 }
 
 test "a design's floors are printed in place of the envelope's" with scenarios {
@@ -844,14 +678,6 @@ test "no coverage changes a lot's CSV or its picture" (seed: u16, limit: Permill
   })
 }
 
-const corner_plan: Str = embed "../examples/corner.txt"
-const tower: Str = embed "../examples/tower.csv"
-
-const corner_rules = "--street-setback 2 --side-setback 3 --rear-setback 6 --street-wall 1200"
-  + " --street-slope 1.5 --wide-slope 2.5 --rear-slope 1 --cap 2400"
-
-const off_map = "Shadow runs off the map"
-
 test "a design of three times the allowed height shows all of its violet" with scenarios {
   lot = " {"R".repeat(20)}\n" + "I{"#".repeat(20)}I\n".repeat(30) + " {"S".repeat(20)}\n"
   design = ("9000,".repeat(19) + "9000\n").repeat(30)
@@ -958,11 +784,6 @@ test "a map with no cell too high stays close to the lot, whatever the verdict" 
       expect map.view() == view and map.says(off_map)
     }
   })
-}
-
-fn warning_for(row: Int, entry: Str) -> Text {
-  "envelope: warning: row {row} of the design has no newline at its end,"
-    + " so its last entry, \"{entry}\", may be cut off\n"
 }
 
 test "a design that's cut off in its last entry still complies, but with a warning" with scenarios {
