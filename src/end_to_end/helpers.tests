@@ -4,6 +4,11 @@ import /src/light_model { Scene, SunAngles }
 import /src/model { Case, Heights }
 import /src/saved_map { SavedMap }
 
+// The lines that only some legends have.
+pub const off_map = "Shadow runs off the map"
+pub const over_ratio = "Over the floor area ratio"
+pub const over_coverage = "Over the coverage limit"
+
 // Checks a design against a lot. They're left in design.csv and lot.txt.
 pub fn run_design(lot: Str, design: Str, options: Str) -> CommandResult {
   scenarios.write_file("lot.txt", lot)
@@ -44,8 +49,6 @@ pub fn save_case(case: Case, sun: SunAngles, design: Heights? = none) -> SavedMa
   csv = design.map(heights => model.csv(heights))
   save_map(case.plan(), case.options(), csv, sun)
 }
-
-pub const off_map = "Shadow runs off the map"
 
 // Each roof has the model's color, and each other cell has the one beside `yard` in the legend.
 pub fn expect_model_colors(map: SavedMap, scene: Scene, yard: Str) {
