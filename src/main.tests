@@ -1,10 +1,7 @@
-// These tests run the real main on a simulated machine.
+// The command line's options. The other tests that run the whole command are in end_to_end/.
 import random
-import server/scenarios { CommandResult, check_all_or_nothing, read_file, run_command }
-import ./light_model { Scene, SunAngles }
-import ./model { Case }
-import ./saved_map { SavedMap }
-import ./end_to_end/helpers { off_map, over_coverage, over_ratio, run_design, save_case, save_map }
+import server/scenarios { CommandResult, read_file, run_command }
+import ./end_to_end/helpers { run_design }
 import ./end_to_end/samples {
   block, block_rules, corner_plan, corner_rules, low_design, plan, rules, tower,
 }
@@ -14,30 +11,17 @@ pub fn with_tool(scene: fn()) {
   scenarios.run(main, autostart: false, files: [("lot", plan)], scene)
 }
 
-test "the picture never replaces the plan" with scenarios {
-  with_tool(() => {
-    expect run_command("lot {rules} -o ./lot")
-      == CommandResult { exit_code: 2, stderr: "envelope: the picture would replace the plan\n" }
-    expect read_file("lot") == plan
-  })
+type DesignCount = Int where 1 <= it <= 3
+
+const second_design = CommandResult {
+  exit_code: 2,
+  stderr: "envelope: --proposal can only be given once (see --help)\n",
 }
 
-test "the picture doesn't replace a plan that came on standard input" with scenarios {
-  with_tool(() => {
-    expect run_command("{rules} -o lot", input: plan)
-      == CommandResult { exit_code: 2, stderr: "envelope: the picture would replace the plan\n" }
-    expect read_file("lot") == plan
-  })
-}
-
-test "a picture that can't be saved exits with 3" with scenarios {
-  with_tool(() => {
-    expect run_command("lot {rules} -o nowhere/a.svg").exit_code == 3
-  })
-}
-
-test "whatever fails, the picture is saved whole or not at all" with scenarios {
-  with_tool(() => check_all_or_nothing("lot {rules} -o a.svg"))
+fn write_designs() {
+  scenarios.write_file("lot.txt", block)
+  scenarios.write_file("bad.csv", "900,900,900\n900,900,900\n750,750,750\n600,600,900\n")
+  scenarios.write_file("ok.csv", low_design)
 }
 
 test "a number that's out of range is refused by its option's name" with scenarios {
@@ -68,19 +52,6 @@ test "a design that can't be read, or that comes with --heights, exits with 2" w
   })
 }
 
-test "a design's picture replaces neither the design nor the plan" with scenarios {
-  with_tool(() => {
-    for (out, name) in [("design.csv", "design"), ("lot.txt", "plan")] {
-      expect run_design(block, low_design, "{block_rules} -o {out}") == CommandResult {
-        exit_code: 2,
-        stderr: "envelope: the picture would replace the {name}\n",
-      }
-
-      expect read_file("design.csv") == low_design and read_file("lot.txt") == block
-    }
-  })
-}
-
 test "a ratio needs a design, and a ratio or a coverage has to be in range" with scenarios {
   with_tool(() => {
     for limits in ["--far 0", "--coverage 75 --far 2"] {
@@ -107,46 +78,6 @@ test "a ratio needs a design, and a ratio or a coverage has to be in range" with
   })
 }
 
-test "a design's picture is saved whole or not at all, and one that can't be exits with 3"
-    with scenarios {
-  with_tool(() => {
-    expect run_design(block, low_design, "{block_rules} --far 0 -o nowhere/a.svg").exit_code == 3
-    check_all_or_nothing("lot.txt {block_rules} --proposal design.csv -o a.svg")
-  })
-}
-
-test "any picture says that its shadow runs off the map exactly when it does" (
-  seed: u16,
-  design_seed: u16?,
-  sun: SunAngles,
-) with scenarios {
-  case = Case(seed)
-  design = design_seed.map(given => case.design(given))
-  heights = design else case.heights()
-  scene = Scene { heights, cell_size: case.cell_size, sun }
-  with_tool(() => {
-    map = save_case(case, sun, design)
-
-    // A shadow that ends within a thousandth of a cell of the map's edge can go either way.
-    is_said = map.says(off_map)
-    view = map.view().widened(if is_said { -0.001 } else { 0.001 })
-    expect is_said == scene.shadow_corners(longest: 1e9).any(((x, y)) => not view.holds(x, y))
-  })
-}
-
-type Span = Int where 1 <= it <= 3
-
-const second_design = CommandResult {
-  exit_code: 2,
-  stderr: "envelope: --proposal can only be given once (see --help)\n",
-}
-
-fn write_designs() {
-  scenarios.write_file("lot.txt", block)
-  scenarios.write_file("bad.csv", "900,900,900\n900,900,900\n750,750,750\n600,600,900\n")
-  scenarios.write_file("ok.csv", low_design)
-}
-
 test "a second design is refused, even if it's the same file" with scenarios {
   with_tool(() => {
     write_designs()
@@ -157,7 +88,7 @@ test "a second design is refused, even if it's the same file" with scenarios {
   })
 }
 
-test "however designs are given, no verdict leaves one of them out" (seed: u16, count: Span)
+test "however designs are given, no verdict leaves one of them out" (seed: u16, count: DesignCount)
     with scenarios {
   var rng = random.new(seed)
   names = List.filled_by(count, _ => Text(["ok.csv", "bad.csv"][rng.below(2)]))
@@ -223,60 +154,5 @@ test "a second cap overrides the first" with scenarios {
   with_tool(() => {
     expect run_command("{block_rules} --cap 700 --heights", input: block)
       == CommandResult { stdout: "700,700,700\n700,700,700\n700,700,700\n600,600,600\n" }
-  })
-}
-
-test "README.md's tower under two suns keeps its own violet in one page" with scenarios {
-  with_tool(() => {
-    page = [240, 120].map(azimuth => {
-      save_map(corner_plan, corner_rules, tower, SunAngles { azimuth, altitude: 50 })
-    })
-
-    for map in page { expect map.paints_in(page) == map.paints_in([map]) }
-  })
-}
-
-// Few enough lots, designs and suns that two pictures often differ in just one of them.
-data Exhibit { has_other_lot: Bool, design: Span?, quarter: Span, is_sun_low: Bool, cap: Span }
-
-fn Exhibit.save(self, seed: u16) -> SavedMap {
-  case = Case { ..Case(if @has_other_lot { ~seed } else { seed }), cap: 400 * @cap }
-  sun = SunAngles { azimuth: 90 * @quarter, altitude: if @is_sun_low { 10 } else { 60 } }
-  save_case(case, sun, @design.map(design => case.design(seed ^ u16(design))))
-}
-
-test "any picture is painted the same beside any others as alone, and is saved the same again" (
-  seed: u16,
-  exhibits: [Exhibit; 3],
-) with scenarios {
-  with_tool(() => {
-    page = exhibits.map(exhibit => exhibit.save(seed))
-    for map in page { expect map.paints_in(page) == map.paints_in([map]) }
-    expect exhibits[0].save(seed) == page[0]
-  })
-}
-
-test "nothing in the legend overlaps or leaves it, whichever of its lines it has" with scenarios {
-  lot = " RR\nI##W\n SS\n"
-  (is_design, is_sun_low) = (each(false, true), each(false, true))
-  (far, coverage) = (each(0, 9), each(0, 100))
-  options = "{block_rules} --coverage {coverage}"
-  sun = SunAngles { azimuth: 315, altitude: if is_sun_low { 1 } else { 89 } }
-  with_tool(() => {
-    map = if is_design {
-      save_map(lot, "{options} --far {far}", "600,700\n", sun)
-    } else {
-      save_map(lot, options, sun: sun)
-    }
-
-    expect ["Street", "Wide street", "Side", "Rear"].all(kind => map.says(kind))
-    expect map.says(off_map) == is_sun_low
-    expect map.says(over_ratio) == (is_design and far == 0)
-    expect map.says(over_coverage) == (is_design and coverage == 0)
-    parts = map.legend_parts()
-    for at, part in parts {
-      expect 720 < part.left and part.right <= 940 and 0 < part.top and part.bottom < 720
-      expect parts[..at].filter(earlier => earlier.overlaps(part)) == []
-    }
   })
 }
