@@ -3,7 +3,7 @@ import random
 import server/scenarios { CommandResult, read_file, run_command }
 import ./end_to_end/helpers { run_design }
 import ./end_to_end/samples {
-  block, block_rules, corner_plan, corner_rules, low_design, plan, rules, tower,
+  block, block_rules, corner_plan, corner_rules, low_design, plan, rules, square, tower,
 }
 
 // Runs the scene on a simulated machine that has the real main, and `plan` in the file "lot".
@@ -22,6 +22,14 @@ fn write_designs() {
   scenarios.write_file("lot.txt", block)
   scenarios.write_file("bad.csv", "900,900,900\n900,900,900\n750,750,750\n600,600,900\n")
   scenarios.write_file("ok.csv", low_design)
+}
+
+test "a required option that's missing is refused by its name" with scenarios {
+  with_tool(() => {
+    scenarios.write_file("lot.txt", square)
+    refused = run_command("lot.txt --street-wall 600 --street-slope 1.5")
+    expect refused.exit_code == 2 and refused.stdout == "" and refused.stderr.contains("--cap")
+  })
 }
 
 test "a number that's out of range is refused by its option's name" with scenarios {

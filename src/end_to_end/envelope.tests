@@ -3,7 +3,13 @@ import server/scenarios { CommandResult, read_file, run_command }
 import /src/main { with_tool }
 import /src/model { Case }
 import ./helpers { single_spaced }
-import ./samples { plan, rules }
+import ./samples { block_rules, plan, rules }
+
+// Runs --heights on a plan that's in a file.
+fn run_heights(lot: Str, options: Str) -> CommandResult {
+  scenarios.write_file("lot.txt", lot)
+  run_command("lot.txt {options} --heights")
+}
 
 test "it prints the floors of a lot in a file or on standard input" with scenarios {
   // Two cells wide, and 600, 900 and 1200 cm high from the street back.
@@ -66,6 +72,54 @@ test "a wide street has the street's setback, and its slope unless it's given on
   })
 }
 
+test "a plan with a byte-order mark and CR LF is read from standard input" with scenarios {
+  lot = "\u{feff}.RRR.\r\nI###I\r\nI###I\r\nI###I\r\n.SSS.\r\n"
+  options = "--street-wall 300 --street-slope 2.5 --cap 700 --floor-height 275"
+  stdout = """
+    floor  from cm  to cm  cells  area m²
+        1        0    275      9     9.00
+        2      275    550      6     6.00
+    total                     15    15.00
+
+    """
+  with_tool(() => {
+    expect run_command(options, input: lot) == CommandResult { stdout }
+  })
+}
+
+test "on a corner lot, each cell gets the lower street's plane, rounded down" with scenarios {
+  options = "--street-wall 600 --street-slope 0.577 --wide-slope 0.333 --cap 690"
+  with_tool(() => {
+    expect run_heights(" RRRR\nI####W\nI####W\nI####W\n SSSS\n", options)
+      == CommandResult { stdout: "690,666,633,600\n657,657,633,600\n600,600,600,600\n" }
+  })
+}
+
+test "a street's plane reaches a separate piece of the lot" with scenarios {
+  options = "--street-wall 300 --street-slope 1 --cap 850"
+  with_tool(() => {
+    expect run_heights(" R  RRRR\nS#II####I\n I  IIII\n", options)
+      == CommandResult { stdout: "300,,,600,700,800,850\n" }
+  })
+}
+
+test "a limit for a kind of side that the plan lacks does nothing" with scenarios {
+  options = "--street-wall 300 --street-slope 1 --cap 900"
+    + " --street-setback 5 --rear-setback 5 --rear-slope 0"
+  with_tool(() => {
+    expect run_heights(" III\nI###I\nI###I\n III\n", options)
+      == CommandResult { stdout: "900,900,900\n900,900,900\n" }
+  })
+}
+
+test "one letter marks both edges of an inside corner" with scenarios {
+  options = "--street-wall 600 --street-slope 1 --cap 900 --rear-setback 1"
+  with_tool(() => {
+    expect run_heights("   II\n IR##I\nI####I\n SSSS\n", options)
+      == CommandResult { stdout: ",,0,700\n0,0,0,600\n" }
+  })
+}
+
 test "any lot under any options prints a plain model's heights and floors" (seed: u16)
     with scenarios {
   case = Case(seed)
@@ -80,14 +134,18 @@ test "any lot under any options prints a plain model's heights and floors" (seed
 
 test "a plan with an unmarked edge is refused, and the old picture is kept" with scenarios {
   courtyard = " RRR\nI###I\nI#.#I\nI###I\n SSS"
+  refused = CommandResult {
+    exit_code: 1,
+    stderr: "envelope: line 2, column 3: mark this cell's south edge as S or W (street), I (side) or R (rear)\n",
+  }
+
   with_tool(() => {
     scenarios.write_file("a.svg", "old")
-    expect run_command("{rules} -o a.svg", input: courtyard) == CommandResult {
-      exit_code: 1,
-      stderr: "envelope: line 2, column 3: mark this cell's south edge as S or W (street), I (side) or R (rear)\n",
-    }
-
+    expect run_command("{rules} -o a.svg", input: courtyard) == refused
     expect read_file("a.svg") == "old"
+
+    scenarios.write_file("lot.txt", "{courtyard}\n")
+    expect run_command("lot.txt {block_rules}") == refused
   })
 }
 

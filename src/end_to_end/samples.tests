@@ -20,6 +20,8 @@ pub const block = " RRR\nI###I\nI###I\nI###I\nI###I\n SSS\n"
 pub const block_rules = "--street-wall 600 --street-slope 1.5 --cap 900"
 pub const low_design = "300,300,300\n".repeat(4)
 
+pub const square = " RRR\nI###I\nI###I\nI###I\n SSS\n"
+
 // Four cells wide and three deep, without the first two of its rear row.
 pub const notched = "   RR\n II##I\nI####I\nI####I\n SSSS\n"
 

@@ -2,7 +2,7 @@
 import server/scenarios { CommandResult, check_all_or_nothing, read_file, run_command }
 import /src/main { with_tool }
 import ./helpers { run_design }
-import ./samples { block, block_rules, low_design, plan, rules }
+import ./samples { block, block_rules, low_design, plan, rules, square }
 
 test "the picture never replaces the plan" with scenarios {
   with_tool(() => {
@@ -36,6 +36,10 @@ test "a design's picture replaces neither the design nor the plan" with scenario
 test "a picture that can't be saved exits with 3" with scenarios {
   with_tool(() => {
     expect run_command("lot {rules} -o nowhere/a.svg").exit_code == 3
+
+    scenarios.write_file("lot.txt", square)
+    unsaved = run_command("lot.txt {block_rules} -o nowhere/map.svg")
+    expect unsaved.exit_code == 3 and unsaved.stdout == "" and unsaved.stderr.contains("nowhere")
   })
 }
 
