@@ -3,6 +3,7 @@
 import random
 
 const letters = "SWIR"
+const kinds: List<Text> = ["street", "wide street", "side", "rear"]
 
 // Each cell's height, by its place from the lot's top left corner.
 pub type Heights = Map<(Int, Int), Int>
@@ -96,9 +97,9 @@ pub fn Case.options(self) -> Text {
     + slope_option("rear", @rear_slope)
 }
 
-// Works from the drawing alone: it takes each edge between a # and a letter by itself, tries both
+// Works from the plan alone: it takes each edge between a # and a letter by itself, tries both
 // of its ends against the cell's four corners, and returns the whole cells to the nearest.
-pub fn distance(rows: [List<u8>], x: Int, y: Int, letter: u8) -> Int? {
+fn distance(rows: [List<u8>], x: Int, y: Int, letter: u8) -> Int? {
   var squares = List<Int>()
   for v in 1..rows.size - 1 {
     for u in 1..rows[v].size - 1 {
@@ -119,30 +120,40 @@ pub fn distance(rows: [List<u8>], x: Int, y: Int, letter: u8) -> Int? {
   F64(try squares.min()).sqrt().floor().to_int()
 }
 
-// The limits that apply to a cell, by their names.
-pub fn Case.limits(self, x: Int, y: Int) -> Map<Text, Int> {
-  rules: [(Str, Int, Int?); 4] = [
-    ("street", @street_setback, @street_slope),
-    ("wide street", @street_setback, @wide_slope else @street_slope),
-    ("side", @side_setback, @side_slope),
-    ("rear", @rear_setback, @rear_slope),
-  ]
+// What one kind of side asks for. The slope is in thousandths.
+pub data Rule { setback: Int, slope: Int? }
 
+// A drawn plan and its zoning, which has a rule for each of `letters`. Unlike the command line, it
+// can give a wide street its own setback, and a street no plane.
+pub data Site { rows: [List<u8>], street_wall: Int, cap: Int, cell_size: Int, rules: [Rule; 4] }
+
+// The limits that apply to a cell, by their names.
+fn Site.limits(self, x: Int, y: Int) -> Map<Text, Int> {
   var limits = Map<Text, Int>()
   limits["cap"] = @cap
-  for at, (kind, setback, slope) in rules {
+  for at, rule in @rules {
     cells = distance(@rows, x, y, letters[at]) else continue
-    if cells < setback {
-      limits["{kind} setback"] = 0
-    } else if slope is some(rise) {
-      limits["{kind} plane"] = @street_wall + (cells - setback) * @cell_size * rise / 1000
+    if cells < rule.setback {
+      limits["{kinds[at]} setback"] = 0
+    } else if rule.slope is some(rise) {
+      limits["{kinds[at]} plane"] = @street_wall + (cells - rule.setback) * @cell_size * rise / 1000
     }
   }
 
   limits
 }
 
-fn Case.height(self, x: Int, y: Int) -> Int { @limits(x, y).values().sorted()[0] }
+pub fn Site.height(self, x: Int, y: Int) -> Int { @limits(x, y).values().sorted()[0] }
+
+fn Case.site(self) -> Site {
+  rules = [
+    Rule { setback: @street_setback, slope: @street_slope },
+    Rule { setback: @street_setback, slope: @wide_slope else @street_slope },
+    Rule { setback: @side_setback, slope: @side_slope },
+    Rule { setback: @rear_setback, slope: @rear_slope },
+  ]
+  Site { rows: @rows, street_wall: @street_wall, cap: @cap, cell_size: @cell_size, rules }
+}
 
 // The plan's first column and first line that have a cell.
 pub fn Case.corner(self) -> (Int, Int) {
@@ -156,7 +167,7 @@ pub fn Case.heights(self) -> Heights {
   var heights = Map<(Int, Int), Int>()
   for y, row in @rows {
     for x, square in row {
-      if square == '#' { heights[(x - left, y - top)] = @height(x, y) }
+      if square == '#' { heights[(x - left, y - top)] = @site().height(x, y) }
     }
   }
 
@@ -184,7 +195,7 @@ fn Case.breaches(self, design: Heights) -> List<Text> {
   (left, top) = @corner()
   var over = Map<Text, List<(Int, Int, Int)>>()
   for (x, y), height in design {
-    for name, limit in @limits(left + x, top + y) {
+    for name, limit in @site().limits(left + x, top + y) {
       if height > limit {
         over.get_or_insert(name, []).push((limit - height, y + 1, x + 1))
       }
@@ -192,9 +203,7 @@ fn Case.breaches(self, design: Heights) -> List<Text> {
   }
 
   var names: List<Text> = ["cap"]
-  for kind in ["street", "wide street", "side", "rear"] {
-    names.extend(["{kind} setback", "{kind} plane"])
-  }
+  for kind in kinds { names.extend(["{kind} setback", "{kind} plane"]) }
 
   names.filter_map(name => {
     cells = try over.get(name)

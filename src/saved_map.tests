@@ -77,9 +77,9 @@ pub fn SavedMap.path_sizes(self) -> List<Int> {
   tags(@drawing(), "path").map(tag => attribute(tag, "d").count("M"))
 }
 
-// The paths in the map's group that has this attribute.
-fn SavedMap.layer(self, name: Str) -> List<Text> {
-  tags(between(@drawing(), " {name}=", "</g>"), "path")
+// The paths in the map's first group whose tag has this text.
+fn SavedMap.group(self, start: Str) -> List<Text> {
+  tags(between(@drawing(), start, "</g>"), "path")
 }
 
 // The square of ground that's shown.
@@ -101,7 +101,7 @@ pub fn View.widened(self, margin: F64) -> View {
 // How far east and south each cell's shadow reaches.
 pub fn SavedMap.shadows(self) -> Map<(Int, Int), (F64, F64)> {
   var shadows = Map<(Int, Int), (F64, F64)>()
-  for piece in @layer("opacity").flat_map(tag => pieces(tag)) {
+  for piece in @group(" opacity=").flat_map(tag => pieces(tag)) {
     [x, y, width, east, south, depth, ..] = piece else panic("a shadow has six sides")
     (left, top) = (whole("{min(x, x + width)}"), whole("{min(y, y + depth)}"))
     for at in 0..whole("{width.abs()}") { shadows[(left + at, top)] = (east, south) }
@@ -113,7 +113,7 @@ pub fn SavedMap.shadows(self) -> Map<(Int, Int), (F64, F64)> {
 // The color of each cell's width of lot line, by its first point and whether it runs east.
 pub fn SavedMap.lot_lines(self) -> Map<(Int, Int, Bool), Color> {
   var lines = Map<(Int, Int, Bool), Color>()
-  for tag in @layer("stroke-width") {
+  for tag in @group(" stroke-width=") {
     [x, y, east, south] =
       pieces(tag)[0].map(length => whole("{length}")) else panic("a side is straight")
     for at in 0..east { lines[(x + at, y, true)] = color(attribute(tag, "stroke")) }
@@ -145,11 +145,6 @@ pub fn SavedMap.scale_bar(self) -> (F64, F64) {
     number(attribute(bars[bars.size - 1], "width")),
     number(between(labels[labels.size - 1], ">", " m")),
   )
-}
-
-// The paths in the map's group that begins with this tag.
-fn SavedMap.group(self, start: Str) -> List<Text> {
-  tags(between(@drawing(), start, "</g>"), "path")
 }
 
 // The cells that are hatched.

@@ -1,3 +1,4 @@
+import arrays
 import random
 import ./model
 
@@ -68,6 +69,10 @@ fn SmallRule.rule(self) -> Rule {
   Rule { setback: @setback, slope: @slope.map(slope => Slope.units(slope * 10)) }
 }
 
+fn SmallRule.in_model(self) -> model.Rule {
+  model.Rule { setback: @setback, slope: @slope.map(slope => slope * 10) }
+}
+
 // A block of 7 by 7 cells, with any letters around it and up to four cut into it.
 test "a lot of any shape gets the heights of a plain model" (
   rules: [SmallRule; 4],
@@ -89,21 +94,18 @@ test "a lot of any shape gets the heights of a plain model" (
     rows[rng.below(9)][rng.below(9)] = letters[rng.below(letters.size)]
   }
 
+  site = model.Site {
+    rows,
+    street_wall,
+    cap,
+    cell_size: 75,
+    rules: arrays.map(rules, rule => rule.in_model()),
+  }
+
   var expected = List<Int>()
   for y, row in rows {
     for x, square in row {
-      if square != '#' { continue }
-      var limits: List<Int> = [cap]
-      for at, rule in rules {
-        cells = model.distance(rows, x, y, letters[at]) else continue
-        if cells < rule.setback {
-          limits.push(0)
-        } else if rule.slope is some(slope) {
-          limits.push(street_wall + (cells - rule.setback) * 75 * slope / 100)
-        }
-      }
-
-      expected.push(limits.sorted()[0])
+      if square == '#' { expected.push(site.height(x, y)) }
     }
   }
 
