@@ -1,19 +1,11 @@
 // The envelope's table, under a limit on how much of the lot may be built on.
-import ./floors { Floor }
-import ./reviews { Percent }
+import ./floors { Floor, area_text }
+import ./shares { Ratio, allowed_cells, is_within_limit }
 import ./zoning { Column, Spacing }
-
-// Whether that many cells are at most that percent of the lot's. Nothing is rounded here.
-spec fn is_within(cells: Int, lot_cells: Int, limit: Percent) -> Bool {
-  cells * 1000 <= limit.units * lot_cells
-}
-
-// Rounds down to whole cells. A tenth of a percent is a thousandth.
-fn allowed_cells(lot_cells: Size, limit: Percent) -> Size { limit.units * lot_cells / 1000 }
 
 // The envelope's floors, each with no more cells than are allowed. The upper ones are cut too,
 // since none may be larger than the ground floor.
-fn stack(columns: [Column], cell_size: Spacing, story: Spacing, limit: Percent) -> List<Floor> {
+fn stack(columns: [Column], cell_size: Spacing, story: Spacing, limit: Ratio) -> List<Floor> {
   claim every at, floor in result {
     floor.level == at * story
       and floor.ceiling == floor.level + story
@@ -24,8 +16,8 @@ fn stack(columns: [Column], cell_size: Spacing, story: Spacing, limit: Percent) 
   claim every floor in result {
     spec room = columns.count(column => column.height >= floor.ceiling)
     floor.cells <= room
-      and is_within(floor.cells, columns.size, limit)
-      and (floor.cells == room or not is_within(floor.cells + 1, columns.size, limit))
+      and is_within_limit(floor.cells, columns.size, limit)
+      and (floor.cells == room or not is_within_limit(floor.cells + 1, columns.size, limit))
   }
 
   // Area never grows with height.
@@ -35,7 +27,7 @@ fn stack(columns: [Column], cell_size: Spacing, story: Spacing, limit: Percent) 
 
   // No floor is empty, and if even one cell is allowed, none that fits is left out.
   claim every floor in result { floor.cells > 0 }
-  claim if is_within(1, columns.size, limit) {
+  claim if is_within_limit(1, columns.size, limit) {
     every column in columns { column.height < (result.size + 1) * story }
   }
 
@@ -47,10 +39,10 @@ fn stack(columns: [Column], cell_size: Spacing, story: Spacing, limit: Percent) 
   })
 }
 
-pub fn report(columns: [Column], cell_size: Spacing, story: Spacing, limit: Percent) -> Text {
+pub fn report(columns: [Column], cell_size: Spacing, story: Spacing, limit: Ratio) -> Text {
   claim result.bytes.starts_with(floors.report(stack(columns, cell_size, story, limit)).bytes)
 
-  allowed = reviews.area(allowed_cells(columns.size, limit), cell_size)
+  allowed = area_text(allowed_cells(columns.size, limit), cell_size)
   "{floors.report(stack(columns, cell_size, story, limit))}\n"
-    + "coverage allows {allowed} of {reviews.area(columns.size, cell_size)}\n"
+    + "coverage allows {allowed} of {area_text(columns.size, cell_size)}\n"
 }

@@ -84,10 +84,15 @@ spec fn is_square_meters(text: [u8], area: Int) -> Bool {
 }
 
 // Writes square centimeters as square meters, exactly, with two decimals or the four that it needs.
-pub fn square_meters(area: i128) -> Text {
+fn square_meters(area: i128) -> Text {
   claim is_square_meters(result.bytes, area)
 
   "{area / 10_000}.{Int(area % 10_000).zero_pad(4).trim_suffix("00")}"
+}
+
+// The area of that many cells, with its unit.
+pub fn area_text(cells: Int, cell_size: Spacing) -> Text {
+  "{square_meters(i128(cells) * cell_size * cell_size)} m²"
 }
 
 // The table's text: a heading, a row for each floor, and the total.

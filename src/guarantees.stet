@@ -84,7 +84,7 @@ spec fn is_on_side(point: Point, side: Side, parts: Int) -> Bool {
     and side.top * parts <= point.y <= side.bottom * parts
 }
 
-spec fn is_within(a: Point, b: Point, length: Int) -> Bool {
+spec fn is_within_distance(a: Point, b: Point, length: Int) -> Bool {
   length >= 0 and (a.x - b.x) * (a.x - b.x) + (a.y - b.y) * (a.y - b.y) <= length * length
 }
 
@@ -102,7 +102,7 @@ pub proof fn no_part_breaks_a_limit(
 ) {
   require envelope(zoning, lot).has(column), column.height > 0, lot.sides.has(side), parts > 0
   require is_in_cell(built, column.cell, parts), is_on_side(on_line, side, parts)
-  require is_within(built, on_line, tape)
+  require is_within_distance(built, on_line, tape)
 
   spec rule = zoning.rule(side.kind)
   claim tape >= rule.setback * parts
@@ -123,7 +123,10 @@ pub proof fn no_part_breaks_a_limit(
 }
 
 proof fn no_points_are_nearer(cell: Cell, side: Side, parts: Int, a: Point, b: Point, tape: Int) {
-  require parts > 0, is_in_cell(a, cell, parts), is_on_side(b, side, parts), is_within(a, b, tape)
+  require parts > 0,
+    is_in_cell(a, cell, parts),
+    is_on_side(b, side, parts),
+    is_within_distance(a, b, tape)
   claim distance(cell, side) * parts <= tape
 
   spec across = gap(cell.x, side.left, side.right) * parts

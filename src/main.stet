@@ -9,7 +9,8 @@ import ./floors
 import ./lots
 import ./picture
 import ./relief { Altitude, Azimuth, Relief, Sun }
-import ./reviews { Density, Percent, Ratio }
+import ./reviews { Density }
+import ./shares { Percent, Ratio, as_ratio }
 import ./zoning { Centimeters, Column, Rule, Setback, Slope, Spacing, Zoning }
 
 // Finds the largest building that a lot's zoning allows, draws it, and prints each floor's area.
@@ -77,6 +78,12 @@ fn Options.zoning(self) -> Zoning {
     side: Rule { setback: @side_setback, slope: @side_slope },
     rear: Rule { setback: @rear_setback, slope: @rear_slope },
   }
+}
+
+fn Options.density(self) -> Density {
+  claim result.floor_area_ratio == @far and result.coverage?.units == @coverage?.units
+
+  Density { floor_area_ratio: @far, coverage: @coverage.map(percent => as_ratio(percent)) }
 }
 
 type Failure { exit_code: u8, message: Text }
@@ -150,7 +157,7 @@ fn show_envelope(options: Options) {
 
   report = if options.heights {
     Field(columns).csv()
-  } else if options.coverage is some(limit) {
+  } else if options.density().coverage is some(limit) {
     coverage.report(columns, options.cell_size, options.floor_height, limit)
   } else {
     floors.report(floors.stack(columns, options.cell_size, options.floor_height))
@@ -165,7 +172,7 @@ fn check_design(options: Options, file: cli.File) -> Bool {
   proposal = read_input("design", file)
   lot = plan.lot()
   design = proposal.design(lot)
-  density = Density { floor_area_ratio: options.far, coverage: options.coverage }
+  density = options.density()
   review = reviews.review(options.zoning(), density, lot.sides, design, options.floor_height)
   if options.out is some(out) {
     columns = design.columns
@@ -190,7 +197,7 @@ fn run(options: Options) -> u8 {
         and io.printed()
           == if options.heights {
             Field(columns).csv().bytes
-          } else if options.coverage is some(limit) {
+          } else if options.density().coverage is some(limit) {
             coverage.report(columns, options.cell_size, options.floor_height, limit).bytes
           } else {
             floors.report(floors.stack(columns, options.cell_size, options.floor_height)).bytes
@@ -202,7 +209,7 @@ fn run(options: Options) -> u8 {
   claim if succeeds and options.proposal is not none {
     any lots.parse(_) returned lot {
       any designs.parse(_, site) returned design {
-        spec density = Density { floor_area_ratio: options.far, coverage: options.coverage }
+        spec density = options.density()
         spec review =
           reviews.review(options.zoning(), density, lot.sides, design, options.floor_height)
         site == lot

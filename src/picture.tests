@@ -1,8 +1,8 @@
 import random
 import shading { srgb }
 import ./lots { Cell }
-import ./reviews { Share }
 import ./saved_map { SavedMap }
+import ./shares { Share }
 
 // One row of 1 m cells, whose first is at 5, 7 in the plan.
 fn row_of(heights: [Int]) -> List<Column> {
