@@ -77,46 +77,6 @@ fn Boundary.of_kind(self, kind: Kind) -> read Cluster? {
   @clusters.first_where(cluster => cluster.box.kind == kind)
 }
 
-// Whether the cell is in the setback of any of the cluster's sides.
-fn Zoning.keeps_clear(self, cluster: Cluster, cell: Cell) -> Bool {
-  claim result == any side: Side { cluster.has(side) and is_in_setback(self, side, cell) }
-
-  prove every side: Side {
-    if cluster.has(side) { distance(cell, cluster.box) <= distance(cell, side) }
-  }
-
-  if distance(cell, cluster.box) >= @rule(cluster.box.kind).setback { return false }
-  cluster.halves.is_empty()
-    or @keeps_clear(cluster.halves[0], cell)
-    or @keeps_clear(cluster.halves[1], cell)
-}
-
-// Whether any of the cluster's sides forbids a height. It stops at the first that does, so it's
-// much quicker than finding the strictest.
-fn Zoning.forbids(self, cluster: Cluster, cell: Cell, height: Int) -> Bool {
-  claim result == any side: Side {
-    cluster.has(side) and not side_allows(self, side, cell, height)
-  }
-
-  prove every side: Side {
-    if cluster.has(side) and side_allows(self, cluster.box, cell, height) {
-      side_allows(self, side, cell, height)
-    }
-  } by {
-    no_side_is_stricter_than_its_box(self, side, cluster.box, cell, height)
-  }
-
-  limit = @limit(cluster.box, cell) else return false
-  if limit >= height { return false }
-  if cluster.halves.is_empty() { return true }
-  (first, second) = (cluster.halves[0], cluster.halves[1])
-  if squared_distance(cell, first.box) <= squared_distance(cell, second.box) {
-    @forbids(first, cell, height) or @forbids(second, cell, height)
-  } else {
-    @forbids(second, cell, height) or @forbids(first, cell, height)
-  }
-}
-
 fn Zoning.breaks(self, boundary: Boundary, limit: Limit, cell: Cell, height: Int) -> Bool {
   claim result == is_over(self, boundary.sides, limit, cell, height)
 

@@ -72,6 +72,50 @@ fn gather(sides: [Side]) -> List<Cluster> {
   clusters
 }
 
+// Calls `search` with the nearer half and then the farther. The nearer one's limits usually settle
+// the answer, or rule out the other's.
+inline fn Cluster.nearer_first<T>(self, cell: Cell, search: fn(Cluster, Cluster) -> T) -> T {
+  (first, second) = (@halves[0], @halves[1])
+  if squared_distance(cell, first.box) <= squared_distance(cell, second.box) {
+    search(first, second)
+  } else {
+    search(second, first)
+  }
+}
+
+// Whether any of the sides objects to the cell. It stops at the first that does, so it's much
+// quicker than finding the strictest. A box has to object whenever a side in it does.
+fn Cluster.any_side(self, cell: Cell, objects: fn(Side) -> Bool) -> Bool {
+  proved require every side: Side, box: Side {
+    if is_inside(side, box) and objects(side) { objects(box) }
+  }
+
+  claim result == any side: Side { @has(side) and objects(side) }
+
+  if not objects(@box) { return false }
+  if @halves.is_empty() { return true }
+  @nearer_first(cell, (near, far) => near.any_side(cell, objects) or far.any_side(cell, objects))
+}
+
+// Whether the cell is in the setback of any of the cluster's sides.
+fn Zoning.keeps_clear(self, cluster: Cluster, cell: Cell) -> Bool {
+  claim result == any side: Side { cluster.has(side) and is_in_setback(self, side, cell) }
+
+  // Comparing the squares saves a square root for each box.
+  setback = @rule(cluster.box.kind).setback
+  cluster.any_side(cell, side => squared_distance(cell, side) < setback * setback)
+}
+
+// Whether any of the cluster's sides forbids a height.
+fn Zoning.forbids(self, cluster: Cluster, cell: Cell, height: Int) -> Bool {
+  claim result == any side: Side {
+    cluster.has(side) and not side_allows(self, side, cell, height)
+  }
+
+  proof no_side_is_stricter_than_its_box(self, cell, height)
+  cluster.any_side(cell, side => @limit(side, cell) is some(limit) and limit < height)
+}
+
 // Lowers a height just enough to meet the limits of the cluster's sides.
 fn Zoning.lower(self, height: Centimeters, cluster: Cluster, cell: Cell) -> Centimeters {
   claim result <= height
@@ -83,36 +127,20 @@ fn Zoning.lower(self, height: Centimeters, cluster: Cluster, cell: Cell) -> Cent
     cluster.has(side) and not side_allows(self, side, cell, result + 1)
   }
 
-  prove every side: Side {
-    if cluster.has(side) and side_allows(self, cluster.box, cell, height) {
-      side_allows(self, side, cell, height)
-    }
-  } by {
-    no_side_is_stricter_than_its_box(self, side, cluster.box, cell, height)
-  }
-
+  proof no_side_is_stricter_than_its_box(self, cell, height)
   limit = @limit(cluster.box, cell) else return height
   if limit >= height { return height }
   if cluster.halves.is_empty() { return limit }
-
-  // The nearer half goes first, since its limits usually rule out the other's.
-  (first, second) = (cluster.halves[0], cluster.halves[1])
-  if squared_distance(cell, first.box) <= squared_distance(cell, second.box) {
-    @lower(@lower(height, first, cell), second, cell)
-  } else {
-    @lower(@lower(height, second, cell), first, cell)
-  }
+  cluster.nearer_first(cell, (near, far) => @lower(@lower(height, near, cell), far, cell))
 }
 
-proof fn no_side_is_stricter_than_its_box(
-  zoning: Zoning,
-  side: Side,
-  box: Side,
-  cell: Cell,
-  height: Int,
-) {
-  require is_inside(side, box), side_allows(zoning, box, cell, height)
-  claim side_allows(zoning, side, cell, height)
-
-  prove distance(cell, box) <= distance(cell, side)
+// This is why a search may pass over all the sides in a box that allows the height.
+proof fn no_side_is_stricter_than_its_box(zoning: Zoning, cell: Cell, height: Int) {
+  claim every side: Side, box: Side {
+    if is_inside(side, box) and side_allows(zoning, box, cell, height) {
+      side_allows(zoning, side, cell, height)
+    }
+  } by {
+    prove distance(cell, box) <= distance(cell, side)
+  }
 }
