@@ -1,5 +1,5 @@
-// An envelope's heights, to be looked up by place.
-import ./drawing { is_in_reading_order }
+// The heights of an envelope or a design, to be looked up by place.
+import ./plan_spec { is_in_reading_order }
 import ./lots
 import ./zoning { Centimeters, Column, Zoning }
 

@@ -1,4 +1,4 @@
-// The floors that fit in an envelope, and their areas.
+// The floors that fit in an envelope or a design, and their areas.
 import unicode
 import ./zoning { Centimeters, Column, Spacing }
 

@@ -1,5 +1,5 @@
 // A lot's cells and sides, and how they're read from a plan that's drawn in text.
-import ./drawing {
+import ./plan_spec {
   Edge, are_cells_of, are_sides_of, covers, is_covered, is_straight, has_cell, has_unmarked_edge,
   is_blank_toward, is_cell, is_too_large, is_in_reading_order, is_known, is_readable, letter,
   mark_at,

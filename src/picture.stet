@@ -17,8 +17,8 @@ const shadow_color = "#27325c"
 const shadow_opacity = 0.24
 const yard_color = "#dbe3c9"
 const extra_shadow_color = "#7d70dc"
-const mark_color = "#c800b4"
-const mark_opacity = 0.8
+const fault_color = "#c800b4"  // for the hatching, and a verdict against the design
+const hatching_opacity = 0.8
 
 // What a design is judged against, and how it stands. The envelope has the design's cells.
 pub data Proposal { envelope: [Column], review: read Review }
@@ -144,8 +144,9 @@ fn too_high(design: [Column], envelope: [Column]) -> List<Column> {
   })
 }
 
-// The ground that the design shades, and the envelope would neither cover nor shade. Only a cell
-// that's too high can cast such a shadow. The envelope's shadow takes in the ground that it covers.
+// The extra shadow is on the ground that the design shades, and the envelope would neither cover
+// nor shade. Only a cell that's too high can cast one. The envelope's shadow takes in the ground
+// that it covers.
 fn extra_shadow(over: [Column], envelope: [Column], relief: Relief, frame: Frame) -> Html {
   field = Field(envelope)
   cast = ground_shadow(runs(field, over, column => column.height), relief, frame)
@@ -166,16 +167,16 @@ fn extra_shadow(over: [Column], envelope: [Column], relief: Relief, frame: Frame
 
 // Thin stripes, which are as far apart on the screen however small the cells are. Their white
 // edges make them show on a dark roof, and in a print without color.
-fn hatching(id: Str, pixel: F32) -> Html {
+fn stripes(id: Str, pixel: F32) -> Html {
   """
     <pattern id="{id}" width="9" height="9" patternUnits="userSpaceOnUse" patternTransform="rotate(45) scale({pixel})">
-    <path d="M0 0h2v9h-2z" fill="{mark_color}"/><path d="M2 0h1v9h-1z" fill="#fff"/>
+    <path d="M0 0h2v9h-2z" fill="{fault_color}"/><path d="M2 0h1v9h-1z" fill="#fff"/>
     </pattern>
     """
 }
 
 // Hatches the built cells. They're outlined too, since a small one can fall between two stripes.
-fn marks(columns: [Column], frame: Frame) -> Html {
+fn hatch(columns: [Column], frame: Frame) -> Html {
   field = Field(columns)
   blocks = runs(field, columns, column => column.height > 0)
     .filter(run => run.value)
@@ -183,10 +184,10 @@ fn marks(columns: [Column], frame: Frame) -> Html {
   pixel = frame.size / F32(map_pixels)
   number = id_number("{pixel}")
   """
-    {hatching("hatch-{number}", pixel)}
-    <g opacity="{mark_opacity}" shape-rendering="crispEdges">
+    {stripes("hatch-{number}", pixel)}
+    <g opacity="{hatching_opacity}" shape-rendering="crispEdges">
     <g fill="url(#hatch-{number})">{paths(blocks)}</g>
-    <g stroke="{mark_color}" stroke-width="2" stroke-linecap="square">{paths(walls(field, columns))}</g>
+    <g stroke="{fault_color}" stroke-width="2" stroke-linecap="square">{paths(walls(field, columns))}</g>
     </g>
     """
 }
@@ -263,8 +264,8 @@ fn ground_key(sides: [Side], subject: Subject) -> List<Html> {
       """)
     rows.push(label(32, 78, "zoning envelope's"))
     rows.push("""
-      {hatching("key-hatch", 1)}
-      <rect y="96" width="22" height="14" fill="url(#key-hatch)" stroke="{mark_color}" stroke-width="2" opacity="{mark_opacity}"/>
+      {stripes("key-hatch", 1)}
+      <rect y="96" width="22" height="14" fill="url(#key-hatch)" stroke="{fault_color}" stroke-width="2" opacity="{hatching_opacity}"/>
       {label(32, 108, "Above allowed height")}
       """)
   }
@@ -316,7 +317,7 @@ fn reasons(review: Review) -> List<Str> {
 }
 
 fn verdict(complies: Bool, why: [Str]) -> Html {
-  (words, color) = if complies { ("Complies", ink) } else { ("Does not comply", mark_color) }
+  (words, color) = if complies { ("Complies", ink) } else { ("Does not comply", fault_color) }
   lines = List.filled_by(why.size, at => label(0, (at + 1) * line_pixels, why[at]))
   """
     <g transform="translate(24 63)" fill="{color}"><text x="0" y="0" font-weight="bold">{words}</text>{lines}</g>
@@ -337,16 +338,16 @@ pub fn draw(
   why = if proposal is some(judged) { reasons(judged.review) } else { [] }
   var subject = Subject.envelope
   var subtitle: Html = ""
-  var ground_marks: Html = ""
-  var roof_marks: Html = ""
+  var on_ground: Html = ""
+  var on_roofs: Html = ""
   if proposal is some(judged) {
     subject = :design
     subtitle = verdict(judged.review.complies(), why)
     if is_too_high {
-      ground_marks = extra_shadow(over, judged.envelope, relief, frame)
+      on_ground = extra_shadow(over, judged.envelope, relief, frame)
     }
 
-    roof_marks = marks(over, frame)
+    on_roofs = hatch(over, frame)
   }
 
   levels = runs(field, columns, column => column.height)
@@ -366,10 +367,10 @@ pub fn draw(
     <rect width="100%" height="100%" fill="{paper}"/>
     <svg width="{map_pixels}" height="{map_pixels}" viewBox="{view}">
     <g shape-rendering="crispEdges">{yards(levels)}</g>
-    <g fill="{shadow_color}" opacity="{shadow_opacity}" shape-rendering="crispEdges">{paths(ground_shadow(levels, relief, frame))}</g>{ground_marks}
+    <g fill="{shadow_color}" opacity="{shadow_opacity}" shape-rendering="crispEdges">{paths(ground_shadow(levels, relief, frame))}</g>{on_ground}
     <g shape-rendering="crispEdges">{roofs(field, columns, relief)}</g>
     <g stroke="{ink}" shape-rendering="crispEdges">{paths(walls(field, columns))}</g>
-    <g stroke-width="4" stroke-linecap="round">{sides.map(side => lot_line(field, side))}</g>{roof_marks}
+    <g stroke-width="4" stroke-linecap="round">{sides.map(side => lot_line(field, side))}</g>{on_roofs}
     </svg>
     <g transform="translate({map_pixels} 0)" font-family="sans-serif" font-size="14" fill="{ink}">
     <rect width="220" height="100%" fill="#fff"/>

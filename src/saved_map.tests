@@ -27,12 +27,12 @@ fn tags(text: Str, name: Str) -> List<Text> {
 }
 
 // The part of the picture that's the map, without the legend.
-fn SavedMap.drawing(self) -> Text { between(@svg, "<svg width=", "</svg>") }
+fn SavedMap.map_text(self) -> Text { between(@svg, "<svg width=", "</svg>") }
 
 // The color of each cell that's painted. None may be painted twice.
 pub fn SavedMap.fills(self) -> Map<(Int, Int), Color> {
   var fills = Map<(Int, Int), Color>()
-  for tag in tags(@drawing(), "rect") {
+  for tag in tags(@map_text(), "rect") {
     (left, top) = (whole(attribute(tag, "x")), whole(attribute(tag, "y")))
     for y in top..top + whole(attribute(tag, "height")) {
       for x in left..left + whole(attribute(tag, "width")) {
@@ -74,19 +74,19 @@ fn pieces(tag: Str) -> List<List<F64>> {
 
 // How many pieces each of the map's paths has.
 pub fn SavedMap.path_sizes(self) -> List<Int> {
-  tags(@drawing(), "path").map(tag => attribute(tag, "d").count("M"))
+  tags(@map_text(), "path").map(tag => attribute(tag, "d").count("M"))
 }
 
 // The paths in the map's first group whose tag has this text.
 fn SavedMap.group(self, start: Str) -> List<Text> {
-  tags(between(@drawing(), start, "</g>"), "path")
+  tags(between(@map_text(), start, "</g>"), "path")
 }
 
 // The square of ground that's shown.
 pub data View { left: F64, top: F64, size: F64 }
 
 pub fn SavedMap.view(self) -> View {
-  numbers = attribute(@drawing(), "viewBox").words().map(word => number(word))
+  numbers = attribute(@map_text(), "viewBox").words().map(word => number(word))
   View { left: numbers[0], top: numbers[1], size: numbers[2] }
 }
 
@@ -148,18 +148,19 @@ pub fn SavedMap.scale_bar(self) -> (F64, F64) {
 }
 
 // The cells that are hatched.
-pub fn SavedMap.marked(self) -> Set<(Int, Int)> {
+pub fn SavedMap.hatched(self) -> Set<(Int, Int)> {
   var cells = Set<(Int, Int)>()
   for piece in @group(`<g fill="url(#hatch-`).flat_map(tag => pieces(tag)) {
-    [x, y, width, 1, _] = piece.map(length => whole("{length}")) else panic("a mark is a row")
+    [x, y, width, 1, _] =
+      piece.map(length => whole("{length}")) else panic("a hatched block is a row")
     for at in 0..width { cells.add((x + at, y)) }
   }
 
   cells
 }
 
-// The edges in the outline of the marks, by their first points and whether they run east.
-pub fn SavedMap.mark_outline(self) -> Set<(Int, Int, Bool)> {
+// The edges in the outline of the hatching, by their first points and whether they run east.
+pub fn SavedMap.hatching_outline(self) -> Set<(Int, Int, Bool)> {
   var edges = Set<(Int, Int, Bool)>()
   for tag in @group(`stroke-linecap="square"`) {
     for piece in attribute(tag, "d").split('M').filter(piece => not piece.is_empty()) {

@@ -1,7 +1,7 @@
 // The zoning rules, and the greatest height that they allow on each cell.
 part breaches, clusters, guarantees
 
-import ./drawing { Edge, are_sides_of, covers, is_marked, is_straight }
+import ./plan_spec { Edge, are_sides_of, covers, is_marked, is_straight }
 import ./lots { Cell, Coordinate, Kind, Lot, Side }
 
 // These ranges are far beyond any real zoning. They keep the arithmetic exact and in range.
@@ -26,7 +26,7 @@ pub data Zoning {
   rear: Rule,
 }
 
-// The part of the envelope that stands on one cell.
+// What stands on one cell, in the envelope or in a design.
 pub data Column { cell: Cell, height: Centimeters }
 
 fn Zoning.rule(self, kind: Kind) -> Rule {

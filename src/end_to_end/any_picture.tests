@@ -68,7 +68,7 @@ test "nothing in the legend overlaps or leaves it, whichever of its lines it has
   })
 }
 
-test "README.md's tower under two suns keeps its own violet in one page" with scenarios {
+test "README.md's tower under two suns keeps its own extra shadow in one page" with scenarios {
   with_tool(() => {
     page = [240, 120].map(azimuth => {
       save_map(corner_plan, corner_rules, tower, SunAngles { azimuth, altitude: 50 })

@@ -88,16 +88,16 @@ test "a design that's cut off at any byte is refused or warned about, and a whol
   seed: u16,
   width: Span,
   depth: Span,
-  has_mark: Bool,
+  has_byte_order_mark: Bool,
   has_returns: Bool,
 ) with scenarios {
   var rng = random.new(seed)
   entries = ["", "0", "90", "0600", "1000000"]
   rows = List.filled_by(depth, _ => List.filled_by(width, _ => Text(entries[rng.below(5)])))
   lot = " {"R".repeat(width)}\n" + "I{"#".repeat(width)}I\n".repeat(depth) + " {"S".repeat(width)}"
-  (mark, newline) =
-    (if has_mark { "\u{feff}" } else { "" }, if has_returns { "\r\n" } else { "\n" })
-  whole = mark + rows.map(row => row.join(",") + newline).join("")
+  start = if has_byte_order_mark { "\u{feff}" } else { "" }
+  newline = if has_returns { "\r\n" } else { "\n" }
+  whole = start + rows.map(row => row.join(",") + newline).join("")
 
   // Only a cut in the last entry leaves the lot's rows and columns.
   last = rows[depth - 1][width - 1]

@@ -14,7 +14,7 @@ fn longer_side(heights: Heights) -> F64 {
   F64(1 + (heights.keys().map(((x, y)) => max(x, y)).max() else panic("a lot has a cell")))
 }
 
-test "a design's picture has a plain model's colors, and marks just the cells that are too high" (
+test "a design's picture has a plain model's colors, and hatches just the cells that are too high" (
   seed: u16,
   design_seed: u16,
   sun: SunAngles,
@@ -33,7 +33,7 @@ test "a design's picture has a plain model's colors, and marks just the cells th
 
   with_tool(() => {
     map = save_case(case, sun, design)
-    expect map.marked() == too_high and map.mark_outline() == outline
+    expect map.hatched() == too_high and map.hatching_outline() == outline
     expect_model_colors(
       map,
       Scene { heights: design, cell_size: case.cell_size, sun },
@@ -42,7 +42,7 @@ test "a design's picture has a plain model's colors, and marks just the cells th
   })
 }
 
-test "the second color is on the ground that the design shades and the envelope wouldn't" (
+test "the extra shadow is on the ground that the design shades and the envelope wouldn't" (
   seed: u16,
   design_seed: u16,
   sun: SunAngles,
@@ -60,10 +60,10 @@ test "the second color is on the ground that the design shades and the envelope 
     })
 
     // Shadows are saved to a hundredth of a cell, so a point that near an edge can go either way.
-    for at, is_colored in map.in_extra_shadow(points) {
+    for at, is_extra in map.in_extra_shadow(points) {
       (x, y) = points[at]
-      slack = if is_colored { 0.01 } else { -0.01 }
-      expect is_colored == (built.hides(x, y, slack) and not allowed.hides(x, y, -slack))
+      slack = if is_extra { 0.01 } else { -0.01 }
+      expect is_extra == (built.hides(x, y, slack) and not allowed.hides(x, y, -slack))
     }
 
     shaded = design.filter((_, height) => height > 0).keys()
@@ -86,7 +86,7 @@ test "a tower's extra shadow starts where the envelope's ends, in the legend's c
   })
 }
 
-test "a design of three times the allowed height shows all of its violet" with scenarios {
+test "a design of three times the allowed height shows all of its extra shadow" with scenarios {
   lot = " {"R".repeat(20)}\n" + "I{"#".repeat(20)}I\n".repeat(30) + " {"S".repeat(20)}\n"
   design = ("9000,".repeat(19) + "9000\n").repeat(30)
   options = "--street-wall 3000 --street-slope 3 --cap 3000 --floor-height 3000"
@@ -116,7 +116,7 @@ test "a design of three times the allowed height shows all of its violet" with s
   })
 }
 
-test "README.md's tower keeps its violet at a winter noon" with scenarios {
+test "README.md's tower keeps its extra shadow at a winter noon" with scenarios {
   with_tool(() => {
     // The tower is 30 m high, so its shadow ends 61.5 m north of its north wall, at row 16.
     map = save_map(corner_plan, corner_rules, tower, SunAngles { azimuth: 180, altitude: 26 })
@@ -202,7 +202,7 @@ test "a picture with nothing hatched says why the design doesn't comply" with sc
   with_tool(() => {
     expect run_design(block, design, options) == CommandResult { exit_code: 4, stdout }
     map = save_map(block, options, design)
-    expect map.marked().is_empty()
+    expect map.hatched().is_empty()
     expect map.labels()[1..4].map(((words, _)) => words)
       == ["Does not comply", over_ratio, over_coverage]
   })
@@ -220,7 +220,7 @@ test "any design's picture shows just the reasons that its report gives" (
   with_tool(() => {
     report = run_design(case.plan(), model.csv(design), options).stdout
     map = save_map(case.plan(), options, model.csv(design))
-    has_hatching = not map.marked().is_empty()
+    has_hatching = not map.hatched().is_empty()
     expect map.says("Does not comply")
       == (has_hatching or map.says(over_ratio) or map.says(over_coverage))
     expect has_hatching == report.contains(", by up to ")
