@@ -7,8 +7,8 @@ import ./designs { Design }
 import ./fields { Field }
 import ./floors
 import ./lots
-import ./picture
-import ./relief { Altitude, Azimuth, Relief, Sun }
+import ./picture { Scene }
+import ./relief { Altitude, Azimuth, Sun }
 import ./reviews { Density }
 import ./shares { Percent, Ratio, as_ratio }
 import ./zoning { Centimeters, Column, Rule, Setback, Slope, Spacing, Zoning }
@@ -141,9 +141,9 @@ fn print_report(report: Str) {
   }
 }
 
-fn Options.relief(self, columns: [Column]) -> Relief {
+fn Options.scene(self, lot: lots.Lot, columns: [Column]) -> Scene {
   sun = Sun { azimuth: @sun_azimuth, altitude: @sun_altitude }
-  Relief { sun, cell_size: @cell_size, tallest: floors.tallest(columns) }
+  Scene { columns, sides: lot.sides, cell_size: @cell_size, sun }
 }
 
 fn show_envelope(options: Options) {
@@ -151,7 +151,7 @@ fn show_envelope(options: Options) {
   lot = plan.lot()
   columns = zoning.envelope(options.zoning(), lot)
   if options.out is some(out) {
-    svg = picture.draw(Field(columns), columns, lot.sides, options.relief(columns))
+    svg = picture.draw_envelope(options.scene(lot, columns))
     save_picture(out.path(), [plan], svg)
   }
 
@@ -175,10 +175,8 @@ fn check_design(options: Options, file: cli.File) -> Bool {
   density = options.density()
   review = reviews.review(options.zoning(), density, lot.sides, design, options.floor_height)
   if options.out is some(out) {
-    columns = design.columns
     envelope = zoning.envelope(options.zoning(), lot)
-    judged = picture.Proposal { envelope, review }
-    svg = picture.draw(Field(columns), columns, lot.sides, options.relief(columns), judged)
+    svg = picture.draw_design(options.scene(lot, design.columns), envelope, review)
     save_picture(out.path(), [plan, proposal], svg)
   }
 

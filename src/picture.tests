@@ -12,11 +12,7 @@ fn row_of(heights: [Int]) -> List<Column> {
 fn drawn(heights: [Int], sun: Sun) -> Text {
   columns = row_of(heights)
   street = Side { kind: :street, left: 5, top: 7, right: 5, bottom: 8 }
-  draw(Field(columns), columns, [street], Relief {
-    sun,
-    cell_size: 100,
-    tallest: heights.max() else 0,
-  })
+  draw_envelope(Scene { columns, sides: [street], cell_size: 100, sun })
 }
 
 const west = Sun { azimuth: 270, altitude: 45 }
@@ -120,13 +116,13 @@ test "all of the legend fits in the picture, for a lot of any size under any sun
   room = 196.0
   columns = [0, each(1, 999_999)].map(x => Column { cell: Cell { x, y: 0 }, height })
   sides = Kind.all.map(kind => Side { kind, left: 0, top: 0, right: 0, bottom: 1 })
-  relief = Relief { sun, cell_size, tallest: height }
+  scene = Scene { columns, sides, cell_size, sun }
   allowed = each(height, 0)
   envelope = columns.map(column => Column { ..column, height: allowed })
   over = Share { thousandths: 1000, excess: 1 }
   review = Review { floors: [], breaches: [], floor_area: over, coverage: over }
-  proposal = if each(false, true) { Proposal { envelope, review } } else { none }
-  map = SavedMap(draw(Field(columns), columns, sides, relief, proposal))
+  svg = if each(false, true) { draw_design(scene, envelope, review) } else { draw_envelope(scene) }
+  map = SavedMap(svg)
   for (words, x) in map.labels() { expect F64(x) + 7.5 * F64(words.char_count()) <= room }
 
   (pixels, meters) = map.scale_bar()
@@ -148,7 +144,7 @@ test "however ragged a building is, it's all drawn, in paths that a browser can 
   towers = columns
     .filter(column => column.height > 0)
     .map(column => (Int(column.cell.x), Int(column.cell.y)))
-  map = SavedMap(draw(Field(columns), columns, [], Relief { sun, cell_size: 100, tallest: 900 }))
+  map = SavedMap(draw_envelope(Scene { columns, sides: [], cell_size: 100, sun }))
   sizes = map.path_sizes()
   expect sizes.filter(size => size > 1000) == []
   expect sizes.sum() == 5 * towers.size
