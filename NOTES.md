@@ -19,14 +19,14 @@
    saying so.
 10. A picture looks the same in a web page beside any others from this program, in any order, as it
     does alone. The same input saves the same bytes.
-11. The picture is never saved over the plan or the design.
+11. The picture is never saved over the plan or the design. README.md's known limits have the one
+    exception.
 
 ## Other rules
 ### The envelope
 - A distance is the shortest straight line from any part of the cell to the side, rounded down to
   whole cells. A cell that touches a side, even at a corner, is 0 from it.
-- A plane starts at the top of the street wall, which stands on the setback line and not on the lot
-  line. The first cell behind the setback is exactly as high as the street wall.
+- A plane allows the first cell behind the setback exactly the street wall's height.
 - Every street has a plane. Sides and rears have one only if they're given a slope, and it starts at
   the street wall's height too.
 - A wide street shares the street's setback and wall height, and its slope unless it's given one.
@@ -51,18 +51,17 @@
 - A cell counts under every limit that it breaks, and each kind of side is measured from its nearest
   side. A setback's limit is 0 cm, and a kind's plane doesn't apply inside that kind's setback.
 - If several cells are furthest over a limit, its line names the first in reading order.
-- The lot's area includes its setbacks, and a limit that's met exactly passes.
-- A cell that's lower than one story counts toward the coverage, but has no floor area.
+- The lot's area includes its setbacks for the ratio too, and a limit that's met exactly passes.
+- A cell that's lower than one story still counts toward the coverage.
 - The ratio and the coverage are printed rounded up. Their excess is the area of the fewest whole
   cells of floor, or of ground, that must go.
 
 ### The plan, the table and the picture
-- A letter marks every edge of the lot that it touches, so at an inside corner it marks two. One
-  that touches none is ignored.
+- A letter marks every edge of the lot that it touches, and one that touches none is ignored.
 - A lot needn't have a street.
 - A plan may begin with a byte-order mark, and its lines may end in CR LF. A tab is refused.
 - So that the arithmetic stays exact, lengths go up to 1,000,000 cm, setbacks to 1,000,000 cells,
-  slopes to 1,000, and a plan to 1,000,000 lines and columns.
+  and slopes to 1,000.
 - Areas are exact, so they have four decimals when two aren't enough.
 - The map's colors run from the ground to the tallest cell that it shows, so they differ between
   maps.
@@ -74,7 +73,6 @@
 - A design's hatched cells are outlined too, so that one shows even if it's smaller than a pixel.
   Where such cells are scattered that finely, the outlines merge and hide most of the shading.
 - The CSV covers the whole rectangle around the lot, so it's huge if the lot's pieces are far apart.
-- The picture is saved only with `-o`. It replaces a file of that name, unless that's the plan, the
-  design or an exact copy of either. One that another program changes on its way in can't be traced
-  to its file.
+- The picture is saved only with `-o`, and replaces a file of that name. An exact copy of the plan
+  or the design is refused, as those are.
 - `-o` refuses a named pipe. With `-o /dev/stdout`, the table or the CSV follows the picture.

@@ -1,8 +1,23 @@
 # Zoning envelope hillshade
 
-Shows the largest building that a lot's zoning allows. It works out the greatest height of each cell
-in whole centimeters, saves it as a hillshaded SVG map, and prints the area of each floor. It also
-checks a proposed building against that zoning.
+This command shows the largest building that a lot's zoning allows, which is called the lot's
+*envelope*. It's for architects and neighbors at a planning hearing. You give it a plan of the lot,
+drawn as a grid of square cells, and the zoning's limits. It works out how high each cell may be
+built, prints the area of each floor, and saves a map. The map is *hillshaded*: each roof is
+brighter the more it faces the sun, so that you can see the building's shape from above. The command
+can also check a proposed building against the zoning.
+
+Zoning limits a building's height in these ways, and each cell gets the lowest that applies to it:
+- A *setback* is a strip along a side of the lot where nothing may be built.
+- The *street wall* is how high the building may rise straight up, just behind the setback.
+- A *sky-exposure plane*, or just a *plane*, is a sloping ceiling that lets daylight reach the
+  street. It starts at the top of the street wall, and rises toward the inside of the lot. The
+  lot's other sides can have planes too.
+- The *cap* is the greatest height anywhere.
+
+## A first run
+With Stet installed, run this in the project's folder. It builds the program, and finds the envelope
+of a lot on a street corner.
 
     stet build
     tmp/main examples/corner.txt -o tmp/corner.svg \
@@ -10,7 +25,7 @@ checks a proposed building against that zoning.
       --street-wall 1200 --street-slope 1.5 --wide-slope 2.5 --rear-slope 1 --cap 2400 \
       --sun-azimuth 240 --sun-altitude 50
 
-It prints:
+It saves the map as tmp/corner.svg, which you can open in a web browser, and prints the floors:
 
     floor  from cm  to cm  cells  area m²
         1        0    300    642   642.00
@@ -39,7 +54,8 @@ With no file, the plan is read from standard input.
 Heights are in centimeters, setbacks are in cells, and a slope is rise over run, with up to three
 decimals. `--street-wall`, `--street-slope` and `--cap` are required. Cells are 100 cm wide
 (`--cell-size`) and floors 300 cm high (`--floor-height`), unless you say otherwise. `--heights`
-prints each cell's height as CSV in place of the floors, and `--help` lists the rest.
+prints each cell's height as CSV in place of the floors, `-o` saves the picture, and `--help` lists
+the rest.
 
 If an option is given twice, the last counts, so you can override a district's figures. The
 exception is `--proposal`: a second one is refused as a wrong option, even for the same file.
@@ -53,8 +69,8 @@ sunlit. The shadow is drawn on the ground only. If any of it is outside the map,
 looks as it does alone.
 
 It exits with 1 for a mistake in the plan or the design, 2 for a wrong option or a file that can't
-be read, 3 if the output can't be written, and 4 if the design doesn't comply. If its reader stops
-early, as `head` does, it ends quietly with 141.
+be read, 3 if the output can't be written, and 4 if the design doesn't comply. If the reader of what
+it prints stops early, as `head` does, it ends quietly with 141.
 
 ## Limiting the coverage
 `--coverage` is the percent of the lot that may be built on (0 to 100, with up to one decimal). It
@@ -106,77 +122,52 @@ with no final newline, which some spreadsheets write. So it's checked as it stan
 Any accepted design that doesn't end with a newline gets a warning on standard error, which names
 its last row and quotes its last entry. A design that's cut off anywhere else is refused.
 
-The picture shows the design and the verdict. Cells above their allowed height are hatched. Ground
-that the design shades, but the envelope would neither cover nor shade, is violet. Under the
-verdict, the legend says `Over the floor area ratio` and `Over the coverage limit` if those are
-broken.
+The picture shows the design and the verdict. Cells above their allowed height are hatched. The
+design's *extra shadow* is violet. That's the ground that it shades, but that the envelope would
+neither cover nor shade. Under the verdict, the legend says `Over the floor area ratio` and
+`Over the coverage limit` if those are broken.
 
 If a cell is too high, the map widens to hold the design's whole shadow, up to five times the longer
 side of the rectangle around the lot. Of a longer shadow, it holds that much.
 
+## Known limits
+- One letter marks both edges of an inside corner. If they're of different kinds, use the letter of
+  the stricter one.
+- A setback or a slope for a kind of side that the plan lacks does nothing, and there's no warning.
+- A story that's lower than `--floor-height` has no floor area, so set that option to the design's
+  own.
+- `-o` refuses to replace the plan or the design, but it can replace the file of one that another
+  program changed on its way in, as in `sed s/S/W/ lot.txt | tmp/main … -o lot.txt`.
+- The picture is always SVG, even if it's named `x.png`.
+- If the reader of a large picture on `-o /dev/stdout` stops early, the exit code is 3, and not 141.
+
 ## What's proved, and what's tested
-Proved, for any plan's text and any zoning:
-- A plan is accepted exactly when it has a cell, uses only the marks above, keeps them within a
-  million lines and columns, and has no unmarked edge. A refusal names a real mistake, at the right
-  place.
-- The lot's cells are the plan's `#`s, once each. Its sides cover exactly the edges between a `#`
-  and a letter, each as that letter's kind.
-- Each cell's height meets the cap, and the setback and plane of every marked edge, and one more
-  centimeter wouldn't. The planes go by whole cells of distance, as the setbacks do.
-- A cell that's fewer whole cells from a side than its setback has height zero. Every other cell
-  reaches at least the street wall, or the cap if that's lower.
-- That distance is the shortest straight line from the cell to the side, rounded down. So no point
-  of a built cell is in a setback or above a plane, from whichever point of a side you measure.
-- A floor's area is that of exactly the cells that reach its ceiling, and never grows from one floor
-  to a higher one. Every floor that fits is found.
-- `--coverage` cuts each floor of the envelope that's over the limit down to the limit, and changes
-  no other. The area still never grows, and a floor is dropped only if no cell is allowed. The CSV
-  is the same as without it.
-- Each floor's row of the table is made with that floor's numbers, the total is their sum, and areas
-  are written exactly.
-- The CSV has each cell's height in its own row and column, and nothing outside the lot.
-- Once the options are read, each setback and slope applies to its own kind of side.
-- If a run without a design succeeds, it prints the table or the CSV for the plan that it read. A
-  refused plan gets no table, CSV or picture.
+`stet prove` shows that these hold for every plan, zoning and design:
+- A plan is accepted exactly when it has a cell, uses only the marks above, fits in a million lines
+  and columns, and has no unmarked edge. Its cells and sides are read just as they're drawn.
+- Each cell's height is the greatest that meets the cap, the setbacks and the planes, going by whole
+  cells of distance. No point of a built cell is in a setback or above a plane. The CSV has each
+  height in its own place.
+- A floor's area is that of the cells that reach its ceiling, cut down to any `--coverage` in the
+  envelope's table. It never grows from one floor to a higher one.
+- A design is accepted exactly when it has the lot's rows and columns, and valid heights on the lot
+  alone. Working out the lot's outline for that check is only tested. If an accepted design is cut
+  off anywhere, what's left is refused or has a warning.
+- A design complies exactly when no cell is above the envelope, and it meets any ratio and coverage
+  given. Every limit that it breaks is found, with the right excess, and no other. A run that prints
+  the report exits with 0 if it complies, and with 4 if not.
+- A plan or a design that's refused gets no table, report or picture.
 
-Proved, for any design's text:
-- A design is accepted exactly when it has the lot's rows and columns, every entry is empty or
-  digits up to 1,000,000, and nothing stands outside the lot. Each cell gets the entry in its own
-  row and column. Working out the lot's outline for these checks is only tested.
-- A refusal names the first wrong or missing row, and a refused design gets no report or picture.
-- If a design that would be accepted is cut off anywhere, what's left is refused or has a warning.
-  Printing that warning, and what it says, are only tested.
-- It complies exactly when no cell is above the envelope, and it meets any ratio and coverage given.
-  A run that prints its report exits with 0 if so, and with 4 if not.
-- Every limit on height that it breaks is found, and no other, with the right number of cells, the
-  greatest excess, and the first cell that has it.
-- The ratio and the coverage are rounded up. If one is over its limit, the excess is the fewest
-  cells that must go.
+The proofs begin once the files and the options have been read, and they don't rule out a crash or a
+long wait. The rest is only tested, by `stet test --scripts`:
+- The tests run the whole command on generated lots and designs, and compare what it prints with a
+  slow, plain model. That covers reading the options, and the words and layout of the table and the
+  report.
+- Nothing about the picture's contents is proved. The tests read the saved SVG back, compare its
+  colors and shadows with a model, and check its hatching and legend. No test renders it.
+- Examples check the messages, printing the warning, the other exit codes, and that the picture is
+  saved whole and not over the plan or the design.
+- Scripts time the built program on up to a million cells, and run the examples on this page.
 
-The proofs begin once the files and the options have been read. They cover the CSV to its last byte,
-but the table and a design's report only until they're put into lines of text. They don't rule out a
-crash or a long wait.
-
-Only tested:
-- Reading the files and the command line, and printing the table: its heading, its layout, and that
-  every row appears. The whole command is compared with a plain model, on generated lots and
-  options.
-- That a second `--proposal` is refused, and that the last of any other option counts.
-- The `coverage allows` line, and that `--coverage` leaves the envelope's picture as it is.
-- A design's report as it's printed: its words and numbers, the order of its lines, and the verdict
-  on its last line. It's compared with a plain model's, on generated designs and limits.
-- All of the picture. The tests read the saved SVG back, for generated lots, suns and cell sizes.
-  They compare each cell's color with a plain model's, and check the shadows, the compass, the lot
-  lines, the scale bar, the note that a shadow runs off the map, and that the legend fits. For a
-  design, they check the hatched cells and the map's extent, compare the legend's reasons with the
-  report, and compare the violet ground with rays to the sun. For several pictures in one page, they
-  check that each finds its own mask, hatching and color ramp. The outer walls and the height key
-  are checked by examples. No test renders the picture.
-- The messages' words, a refusal's reason and column in a design, the other exit codes, and that the
-  picture is saved whole.
-- That the picture never replaces the plan or the design. It's proved that a check comes before
-  every save, but not that the check is right.
-- The time that a run takes, on up to a million cells in several shapes, and on a million floors.
-- The examples on this page, which test/readme.sh runs.
-
-The ranges of numbers are checked at run time, as they're read.
+The tests of the whole command are in src/end_to_end/, by subject, and those of its options are in
+src/main.tests.

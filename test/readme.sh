@@ -17,8 +17,8 @@ mkdir tmp
 ln -s "$PROGRAM" tmp/main
 ln -s "$project/examples" examples
 
-block_after "Shows the largest building" | grep -v '^stet build$' > commands
-block_after "It prints:" > expected
+block_after "## A first run" | grep -v '^stet build$' > commands
+block_after "It saves the map" > expected
 test -s expected
 sh -e commands > printed
 diff expected printed
