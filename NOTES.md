@@ -11,8 +11,8 @@
    allows, and no further than that needs. It never changes the CSV or the picture.
 5. A design complies exactly when no cell is above what `--heights` gives it, and it meets any floor
    area ratio and coverage that are given. Every limit that it breaks is listed, and no other.
-6. No design goes unchecked without a word, in whole or in part. A second `--proposal` is refused,
-   and a design that's cut off anywhere is either refused or warned about.
+6. All of every design that's given is checked, or the user is told. So a second `--proposal` is
+   refused, and a design that's cut off anywhere is either refused or warned about.
 7. A design that's refused gets no report and no picture.
 8. The picture is lit from where the sun is said to be.
 9. A picture never leaves out a ground shadow, or a design's broken ratio or coverage, without

@@ -125,7 +125,7 @@ pub data Rule { setback: Int, slope: Int? }
 
 // A drawn plan and its zoning, which has a rule for each of `letters`. Unlike the command line, it
 // can give a wide street its own setback, and a street no plane.
-pub data Site { rows: [List<u8>], street_wall: Int, cap: Int, cell_size: Int, rules: [Rule; 4] }
+pub data Site { rows: [List<u8>], street_wall: Int, cap: Int, cell_size: Int, rules: List<Rule> }
 
 // The limits that apply to a cell, by their names.
 fn Site.limits(self, x: Int, y: Int) -> Map<Text, Int> {
@@ -146,7 +146,7 @@ fn Site.limits(self, x: Int, y: Int) -> Map<Text, Int> {
 pub fn Site.height(self, x: Int, y: Int) -> Int { @limits(x, y).values().sorted()[0] }
 
 fn Case.site(self) -> Site {
-  rules = [
+  rules: List<Rule> = [
     Rule { setback: @street_setback, slope: @street_slope },
     Rule { setback: @street_setback, slope: @wide_slope else @street_slope },
     Rule { setback: @side_setback, slope: @side_slope },

@@ -1,4 +1,3 @@
-import arrays
 import random
 import ./model
 
@@ -99,7 +98,7 @@ test "a lot of any shape gets the heights of a plain model" (
     street_wall,
     cap,
     cell_size: 75,
-    rules: arrays.map(rules, rule => rule.in_model()),
+    rules: rules.map(rule => rule.in_model()),
   }
 
   var expected = List<Int>()
