@@ -182,13 +182,27 @@ pub proof fn breaches_agree_with_the_envelope(zoning: Zoning, lot: Lot, design: 
     found.is_empty() == every at, column in design { column.height <= allowed[at].height }
   }
 
-  prove every column in design {
-    is_allowed(zoning, lot.sides, column.cell, column.height) == every limit: Limit {
-      not is_over(zoning, lot.sides, limit, column.cell, column.height)
+  if envelope(zoning, lot) returns allowed {
+    prove every at, column in design {
+      (column.height <= allowed[at].height) == every limit: Limit {
+        not is_over(zoning, lot.sides, limit, column.cell, column.height)
+      }
+    } by {
+      the_limits_are_the_whole_zoning(zoning, lot.sides, column.cell, column.height)
+      all_up_to_the_greatest_are_allowed(zoning, lot.sides, allowed[at], column.height)
     }
-  } by {
-    the_limits_are_the_whole_zoning(zoning, lot.sides, column.cell, column.height)
   }
+}
+
+proof fn all_up_to_the_greatest_are_allowed(
+  zoning: Zoning,
+  sides: [Side],
+  greatest: Column,
+  height: Int,
+) {
+  require is_allowed(zoning, sides, greatest.cell, greatest.height)
+  require not is_allowed(zoning, sides, greatest.cell, greatest.height + 1)
+  claim is_allowed(zoning, sides, greatest.cell, height) == (height <= greatest.height)
 }
 
 proof fn the_limits_are_the_whole_zoning(
